@@ -1,0 +1,26 @@
+// These tests run the real server beside an empty database, on a simulated network and clock.
+import keys { FakeKeys }
+import server/db { Schema }
+import server/scenarios { anonymous }
+import server/test_db
+import ./helpers { admin, admin_token, put_fixture }
+
+with scenarios
+
+// The test database accepts any client, so its password is empty.
+with Keys, KeyChecks =
+  FakeKeys.with_keys([("DATABASE_URL", "".bytes), ("ADMIN_TOKEN", admin_token.bytes)])
+
+fn with_server(scene: fn()) { test_db.run(main, database.Migrations.steps, scene) }
+
+// ## Fixtures
+
+test "a fixture is added and changed by its name" {
+  with_server(() => {
+    expect put_fixture(admin(), "F12/a", 300).body == `{"name":"F12/a","safe_height_mm":300.000}`
+    expect put_fixture(admin(), "F12/a", 450).json_at("safe_height_mm") == "450.000"
+    expect put_fixture(admin(), "=F12").status() == 400
+    expect put_fixture(admin(), "F12", 1_000_001).status() == 400
+    expect put_fixture(anonymous(), "F12").status() == 401
+  })
+}

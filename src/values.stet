@@ -1,0 +1,25 @@
+// The kinds of value that the library holds. Each is checked as it's read from a request.
+import unicode
+
+pub type Millimeters = Decimal(3)
+
+// A position along one axis of the cell, within a kilometer of its origin. The z axis points up.
+pub type Coordinate = Millimeters where -1_000_000 <= it <= 1_000_000
+
+// The name of a fixture, a process or a selection. Sheets have names as they are, so the rule for
+// the first character is what stops a spreadsheet from running one as a formula.
+pub type Name = Text
+  where is_name(it),
+    "must be 1 to 100 printable characters, begin with a letter or a digit, and not end with a space"
+
+fn is_name(text: Str) -> Bool {
+  chars = text.char_list()
+  first = chars.first() else return false
+  chars.size <= 100
+    and (unicode.is_letter(first) or unicode.is_digit(first))
+    and chars.all(c => unicode.is_printable(c))
+    and unicode.trim(text) == text
+}
+
+expect is_name(each("F12", "mig/mag", "Träger 7, \"left\"", "7".repeat(100)))
+expect not is_name(each("", " F12", "F12 ", "=1+1", "-F", "@F", "+F", "F\n12", "7".repeat(101)))
