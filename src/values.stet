@@ -1,10 +1,19 @@
 // The kinds of value that the library holds. Each is checked as it's read from a request.
+import json { Json }
+import sql { Row }
 import unicode
 
 pub type Millimeters = Decimal(3)
 
 // A position along one axis of the cell, within a kilometer of its origin. The z axis points up.
 pub type Coordinate = Millimeters where -1_000_000 <= it <= 1_000_000
+
+pub type Degrees = Decimal(3)
+pub type Angle = Degrees where -360 <= it <= 360
+
+pub type Wrist = no_flip | flip
+pub Wrist is Json
+pub Wrist is Row
 
 // The name of a fixture, a process or a selection. Sheets have names as they are, so the rule for
 // the first character is what stops a spreadsheet from running one as a formula.

@@ -1,0 +1,46 @@
+fn selected(id: Int, wrist: Wrist, safe_height_mm: Coordinate = 300) -> Selected {
+  seam = Seam {
+    id,
+    fixture: "F12",
+    process: "mig",
+    start_x_mm: 0,
+    start_y_mm: 0,
+    start_z_mm: -50,
+    end_x_mm: 40,
+    end_y_mm: 0,
+    end_z_mm: -50,
+    travel_angle_deg: 10,
+    work_angle_deg: 45,
+    wrist,
+    length_mm: 40,
+  }
+
+  Selected { seam, safe_height_mm }
+}
+
+fn outline(seams: [Selected]) -> Text {
+  words = plan(seams).map(step => match step {
+    :weld(seam) => "{seam.id}"
+    :retract(retract) => "{retract.wrist.name}@{retract.safe_height_mm}"
+  })
+
+  words.join(" ")
+}
+
+expect outline([]) == ""
+expect outline([selected(7, each(Wrist.all))]) == "7"
+expect outline([selected(2, :flip), selected(1, :flip)]) == "2 1"
+
+test "each change of wrist gets one retract" {
+  seams = [selected(1, :no_flip), selected(2, :flip), selected(3, :flip), selected(4, :no_flip)]
+  expect outline(seams) == "1 flip@300.000 2 3 no_flip@300.000 4"
+}
+
+test "a retract clears the tallest fixture, even one that's welded later" {
+  seams = [selected(1, :no_flip, 100), selected(2, :flip, 200), selected(3, :flip, 900)]
+  expect outline(seams) == "1 flip@900.000 2 3"
+}
+
+test "a safe height may be below the cell's origin" {
+  expect outline([selected(1, :flip, -20), selected(2, :no_flip, -10)]) == "1 no_flip@-10.000 2"
+}

@@ -1,0 +1,20 @@
+// One weld on a fixture. Its fields have the same names in JSON, in a selection and in a sheet.
+import json { Json }
+import sql { Row }
+import ./values { Angle, Coordinate, Millimeters, Name, Wrist }
+
+pub data Seam is Json, Row {
+  id: Int,
+  fixture: Name,
+  process: Name,
+  start_x_mm: Coordinate,
+  start_y_mm: Coordinate,
+  start_z_mm: Coordinate,
+  end_x_mm: Coordinate,
+  end_y_mm: Coordinate,
+  end_z_mm: Coordinate,
+  travel_angle_deg: Angle,
+  work_angle_deg: Angle,
+  wrist: Wrist,
+  length_mm: Millimeters,
+}
