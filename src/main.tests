@@ -3,7 +3,7 @@ import keys { FakeKeys }
 import server/db { Schema }
 import server/scenarios { anonymous }
 import server/test_db
-import ./helpers { admin, admin_token, put_fixture }
+import ./helpers { add_programmer, admin, admin_token, put_fixture }
 
 with scenarios
 
@@ -12,6 +12,20 @@ with Keys, KeyChecks =
   FakeKeys.with_keys([("DATABASE_URL", "".bytes), ("ADMIN_TOKEN", admin_token.bytes)])
 
 fn with_server(scene: fn()) { test_db.run(main, database.Migrations.steps, scene) }
+
+// ## Accounts
+
+test "only an admin hands out tokens, and a new token ends the last one" {
+  with_server(() => {
+    ann = add_programmer("ann")
+    expect put_fixture(ann, "F12").status() == 200
+    expect ann.post("/accounts", `{"name":"eve","role":"admin"}`).status() == 403
+    expect ann.post("/accounts/2/token", "").status() == 403
+    expect admin().post("/accounts/3/token", "").status() == 404
+    expect admin().post("/accounts/2/token", "").status() == 201
+    expect put_fixture(ann, "F12").status() == 401
+  })
+}
 
 // ## Fixtures
 
