@@ -3,8 +3,9 @@
 import error
 import json { Json }
 import sql { Row }
-import server/db { Tx }
+import server/db { Page, Tx }
 import server/http { SignedIn, WithSlashes }
+import server/owned
 import server/row
 import server/row_ids { Id }
 import server/verbs { Verbs }
@@ -12,10 +13,22 @@ import ./access { Fixtures }
 import ./values { Coordinate, Name }
 
 pub fn add_routes(edit router: http.Router<Text>) {
+  router.read("GET /fixtures", list_fixtures)
+  router.read("GET /fixtures/:name*", show_fixture)
   router.change("PUT /fixtures/:name*", put_fixture)
+  router.change("DELETE /fixtures/:name*", delete_fixture)
 }
 
 data Fixture is Json, Row { name: Id<Fixtures>, safe_height_mm: Coordinate }
+
+fn list_fixtures(caller: SignedIn<Text>, paging: owned.Wanted<100>) -> Page<Fixture> {
+  db.page<Fixture>(access.fixtures(caller), "name", paging.page())
+}
+
+fn show_fixture(caller: SignedIn<Text>, name: WithSlashes) -> Fixture {
+  error.found(db.one<Fixture>("select * from {access.fixtures(caller)} where name = {name.text}"))
+}
+
 data FixtureInput is Json { safe_height_mm: Coordinate }
 
 fn put_fixture(
@@ -31,4 +44,8 @@ fn put_fixture(
     on conflict (name) do update set safe_height_mm = excluded.safe_height_mm
     returning *
     """))
+}
+
+fn delete_fixture(caller: SignedIn<Text>, edit tx: Tx, name: WithSlashes) {
+  tx.must_change("delete from {access.fixtures(caller)} where name = {name.text}")
 }

@@ -38,3 +38,16 @@ test "a fixture is added and changed by its name" {
     expect put_fixture(anonymous(), "F12").status() == 401
   })
 }
+
+test "programmers share the fixtures, and can list and delete them" {
+  with_server(() => {
+    (ann, bo) = (add_programmer("ann"), add_programmer("bo"))
+    for name in ["F2", "F12/a"] { _ = put_fixture(ann, name) }
+    first = bo.get("/fixtures?limit=1")
+    expect first.text_at("items.0.name") == "F12/a"
+    expect bo.get("/fixtures?after={first.text_at("next")}").text_at("items.0.name") == "F2"
+    expect bo.get("/fixtures/F12%2Fa").json_at("safe_height_mm") == "500.000"
+    expect bo.delete("/fixtures/F2").status() == 204
+    expect ann.get("/fixtures/F2").status() == 404 and ann.delete("/fixtures/F2").status() == 404
+  })
+}
