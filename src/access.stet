@@ -65,3 +65,13 @@ pub Fixtures is row_ids.Table {
 }
 
 pub fn fixtures(_: SignedIn<Text>) -> sql.Writable<Fixtures, sql.Everyone> { Fixtures.rows() }
+
+pub type Seams {}
+Seams is tables.Shared { name = "seam" }
+
+pub Seams is row_ids.Table {
+  Key = Int
+  fn column() -> row_ids.Column { Seams.whole().ids_in("id") }
+}
+
+pub fn seams(_: SignedIn<Text>) -> sql.Writable<Seams, sql.Everyone> { Seams.rows() }

@@ -1,5 +1,6 @@
 // The tables. Every statement in the program is checked against them.
 import server/db
+import server/db_rules
 import server/idempotency_sql
 
 pub type Migrations {}
@@ -30,6 +31,39 @@ pub Migrations is db.Schema {
           token_hash bytea unique);
         insert into account (name, role) values ('admin', 'admin')
         """,
+    ),
+    db.step(
+      "create_seam",
+      """
+        create table seam (
+          id bigserial primary key,
+          fixture text collate "C" not null references fixture,
+          process text collate "C" not null,
+          start_x_mm numeric(10, 3) not null,
+          start_y_mm numeric(10, 3) not null,
+          start_z_mm numeric(10, 3) not null,
+          end_x_mm numeric(10, 3) not null,
+          end_y_mm numeric(10, 3) not null,
+          end_z_mm numeric(10, 3) not null,
+          travel_angle_deg numeric(6, 3) not null,
+          work_angle_deg numeric(6, 3) not null,
+          wrist text collate "C" not null,
+          length_mm numeric(10, 3) not null generated always as (sqrt(
+            (end_x_mm - start_x_mm) ^ 2 + (end_y_mm - start_y_mm) ^ 2 + (end_z_mm - start_z_mm) ^ 2
+          )) stored);
+        create index seam_by_fixture on seam (fixture, greatest(start_z_mm, end_z_mm))
+        """,
+    ),
+    db_rules.always(
+      "safe_height_is_above_seams",
+      "fixture",
+      """
+        not exists (
+          select 1 from seam
+          where seam.fixture = fixture.name
+            and greatest(seam.start_z_mm, seam.end_z_mm) >= fixture.safe_height_mm)
+        """,
+      message: "A fixture's safe height has to be above all of its seams.",
     ),
   ]
 }

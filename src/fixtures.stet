@@ -46,6 +46,7 @@ fn put_fixture(
     """))
 }
 
+// The foreign key refuses this with 409 while the fixture has seams.
 fn delete_fixture(caller: SignedIn<Text>, edit tx: Tx, name: WithSlashes) {
   tx.must_change("delete from {access.fixtures(caller)} where name = {name.text}")
 }

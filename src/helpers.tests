@@ -1,6 +1,7 @@
 // Clients and requests that the scenes share.
-import json
+import json { Json }
 import server/scenarios { Reply, TestClient, as_user }
+import ./values { Angle, Coordinate, Wrist }
 
 pub const admin_token: Str = "the admin's token for tests"
 
@@ -17,4 +18,23 @@ pub fn add_programmer(name: Str) -> TestClient {
 
 pub fn put_fixture(client: TestClient, name: Str, safe_height_mm: Int = 500) -> Reply {
   client.put("/fixtures/{name.percent_encode()}", "\{\"safe_height_mm\":{safe_height_mm}}")
+}
+
+// A seam to send. As it stands, it's 40 mm long.
+pub data Draft is Json {
+  fixture: Text = "F12",
+  process: Text = "mig",
+  start_x_mm: Coordinate = 0,
+  start_y_mm: Coordinate = 0,
+  start_z_mm: Coordinate = 0,
+  end_x_mm: Coordinate = 40,
+  end_y_mm: Coordinate = 0,
+  end_z_mm: Coordinate = 0,
+  travel_angle_deg: Angle = 10,
+  work_angle_deg: Angle = 45,
+  wrist: Wrist = :no_flip,
+}
+
+pub fn post_seam(client: TestClient, draft: Draft = Draft {}) -> Reply {
+  client.post("/seams", json.encode(draft))
 }

@@ -13,10 +13,12 @@ import ./access { Role }
 import ./accounts
 import ./database
 import ./fixtures
+import ./seams
 
 fn add_routes(edit router: http.Router<Text>) {
   accounts.add_routes(edit router)
   fixtures.add_routes(edit router)
+  seams.add_routes(edit router)
   router.health("/healthz", () => true)
 }
 

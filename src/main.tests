@@ -1,9 +1,11 @@
 // These tests run the real server beside an empty database, on a simulated network and clock.
+import json
 import keys { FakeKeys }
+import tasks
 import server/db { Schema }
-import server/scenarios { anonymous }
+import server/scenarios { TestClient, anonymous }
 import server/test_db
-import ./helpers { add_programmer, admin, admin_token, put_fixture }
+import ./helpers { Draft, add_programmer, admin, admin_token, post_seam, put_fixture }
 
 with scenarios
 
@@ -12,6 +14,15 @@ with Keys, KeyChecks =
   FakeKeys.with_keys([("DATABASE_URL", "".bytes), ("ADMIN_TOKEN", admin_token.bytes)])
 
 fn with_server(scene: fn()) { test_db.run(main, database.Migrations.steps, scene) }
+
+// Starts with a programmer, and the fixture F12, whose safe height is 500 mm.
+fn with_programmer(scene: fn(TestClient)) {
+  with_server(() => {
+    ann = add_programmer("ann")
+    expect put_fixture(ann, "F12").status() == 200
+    scene(ann)
+  })
+}
 
 // ## Accounts
 
@@ -49,5 +60,94 @@ test "programmers share the fixtures, and can list and delete them" {
     expect bo.get("/fixtures/F12%2Fa").json_at("safe_height_mm") == "500.000"
     expect bo.delete("/fixtures/F2").status() == 204
     expect ann.get("/fixtures/F2").status() == 404 and ann.delete("/fixtures/F2").status() == 404
+  })
+}
+
+// ## Seams
+
+test "a seam is saved with its length, replaced and deleted" {
+  with_programmer(ann => {
+    added = post_seam(ann, Draft { start_y_mm: -4, end_x_mm: 3, end_z_mm: 12 })
+    expect added.status() == 201 and added.json_at("length_mm") == "13.000"
+    expect ann.get("/seams/1").body == added.body
+
+    _ = put_fixture(ann, "F13")
+    fields = `"fixture":"F13","process":"tig","start_x_mm":1.000,"start_y_mm":2.000,`
+      + `"start_z_mm":3.000,"end_x_mm":4.000,"end_y_mm":5.000,"end_z_mm":6.000,`
+      + `"travel_angle_deg":-7.500,"work_angle_deg":8.000,"wrist":"flip"`
+    expect ann.put("/seams/1", "\{{fields}}").body == "\{\"id\":1,{fields},\"length_mm\":5.196}"
+    expect ann.post("/seams", "\{{fields}}").body == "\{\"id\":2,{fields},\"length_mm\":5.196}"
+
+    expect ann.delete("/seams/1").status() == 204
+    expect ann.get("/seams/1").status() == 404 and ann.delete("/seams/1").status() == 404
+    expect ann.put("/seams/1", "\{{fields}}").status() == 404
+  })
+}
+
+test "the longest seam that the coordinates allow has a length" {
+  with_programmer(ann => {
+    _ = put_fixture(ann, "F12", 1_000_000)
+    longest = Draft {
+      start_x_mm: -1_000_000,
+      start_y_mm: -1_000_000,
+      start_z_mm: -1_000_000,
+      end_x_mm: 1_000_000,
+      end_y_mm: 1_000_000,
+      end_z_mm: 999_999.999,
+    }
+
+    expect post_seam(ann, longest).json_at("length_mm") == "3464101.615"
+  })
+}
+
+test "a seam that's malformed, or on no fixture, is refused" {
+  with_programmer(ann => {
+    good = json.encode(Draft {})
+    for (from, to) in [("no_flip", "up"), ("45.000", "361"), ("40.000", "40.0001"), ("mig", "=1")] {
+      expect ann.post("/seams", good.replace(from, to)).status() == 400
+    }
+
+    expect post_seam(ann, Draft { fixture: "F13" }).text_at("field") == "fixture"
+    expect post_seam(ann).status() == 201
+    expect ann.put("/seams/1", good.replace("F12", "F13")).text_at("field") == "fixture"
+    expect ann.delete("/fixtures/F12").status() == 409
+  })
+}
+
+test "no write puts a seam at or above its fixture's safe height" {
+  with_programmer(ann => {
+    expect post_seam(ann, Draft { start_z_mm: 500 }).status() == 409
+    expect post_seam(ann, Draft { end_z_mm: 500 }).status() == 409
+    id = post_seam(ann, Draft { end_z_mm: 499 }).int_at("id")
+    expect ann.put("/seams/{id}", json.encode(Draft { end_z_mm: 501 })).status() == 409
+    expect put_fixture(ann, "F12", 499).status() == 409
+
+    _ = put_fixture(ann, "low", 100)
+    moved = Draft { fixture: "low", end_z_mm: 499 }
+    expect ann.put("/seams/{id}", json.encode(moved)).status() == 409
+  })
+}
+
+test "if a seam is added as its fixture is lowered beneath it, one of the two is refused" {
+  with_programmer(ann => {
+    bo = add_programmer("bo")
+    statuses = tasks.map_index(2, i => {
+      if i == 0 {
+        post_seam(ann, Draft { end_z_mm: 400 }).status()
+      } else {
+        put_fixture(bo, "F12", 300).status()
+      }
+    })
+
+    expect statuses == [201, 409] or statuses == [409, 200]
+  })
+}
+
+test "a retry doesn't add a seam twice, even if a reply is lost" {
+  with_programmer(ann => {
+    retrying = ann.with_header("idempotency-key", "k")
+    _ = simulate(only: [:lost_reply], () => post_seam(retrying))
+    expect post_seam(retrying).status() == 201
+    expect test_db.rows("select id from seam").size == 1
   })
 }

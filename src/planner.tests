@@ -1,6 +1,8 @@
+import server/row_ids { Id }
+
 fn selected(id: Int, wrist: Wrist, safe_height_mm: Coordinate = 300) -> Selected {
   seam = Seam {
-    id,
+    id: Id(id),
     fixture: "F12",
     process: "mig",
     start_x_mm: 0,

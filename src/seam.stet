@@ -1,10 +1,12 @@
 // One weld on a fixture. Its fields have the same names in JSON, in a selection and in a sheet.
 import json { Json }
 import sql { Row }
+import server/row_ids { Id }
+import ./access { Seams }
 import ./values { Angle, Coordinate, Millimeters, Name, Wrist }
 
 pub data Seam is Json, Row {
-  id: Int,
+  id: Id<Seams>,
   fixture: Name,
   process: Name,
   start_x_mm: Coordinate,

@@ -1,0 +1,77 @@
+// The routes for the library's seams.
+import error
+import json { Json }
+import server/db { Tx }
+import server/http { Created, SignedIn }
+import server/row
+import server/verbs { Verbs }
+import ./access
+import ./seam { Seam }
+import ./values { Angle, Coordinate, Name, Wrist }
+
+pub fn add_routes(edit router: http.Router<Text>) {
+  router.read("GET /seams/:id", show_seam)
+  router.change("POST /seams", add_seam)
+  router.change("PUT /seams/:id", replace_seam)
+  router.change("DELETE /seams/:id", delete_seam)
+}
+
+fn show_seam(caller: SignedIn<Text>, id: Int) -> Seam {
+  error.found(db.find<Seam>(access.seams(caller), id))
+}
+
+// The database gives a seam its id, and works out its length.
+data SeamInput is Json {
+  fixture: Name,
+  process: Name,
+  start_x_mm: Coordinate,
+  start_y_mm: Coordinate,
+  start_z_mm: Coordinate,
+  end_x_mm: Coordinate,
+  end_y_mm: Coordinate,
+  end_z_mm: Coordinate,
+  travel_angle_deg: Angle,
+  work_angle_deg: Angle,
+  wrist: Wrist,
+}
+
+// The foreign key would refuse the seam too, but wouldn't say which field is wrong.
+fn check_fixture(caller: SignedIn<Text>, edit tx: Tx, name: Str) {
+  found = tx.one<Text>("select name from {access.fixtures(caller)} where name = {name}")
+  _ = error.check_field("fixture", found, "isn't in the library")
+}
+
+fn add_seam(caller: SignedIn<Text>, edit tx: Tx, new: SeamInput) -> Created<Seam> {
+  check_fixture(caller, edit tx, new.fixture)
+  Created(row.required(tx.execute_one<Seam>("""
+    insert into {access.seams(caller)} (
+      fixture, process,
+      start_x_mm, start_y_mm, start_z_mm,
+      end_x_mm, end_y_mm, end_z_mm,
+      travel_angle_deg, work_angle_deg, wrist)
+    values (
+      {new.fixture}, {new.process},
+      {new.start_x_mm}, {new.start_y_mm}, {new.start_z_mm},
+      {new.end_x_mm}, {new.end_y_mm}, {new.end_z_mm},
+      {new.travel_angle_deg}, {new.work_angle_deg}, {new.wrist})
+    returning *
+    """)))
+}
+
+fn replace_seam(caller: SignedIn<Text>, edit tx: Tx, id: Int, new: SeamInput) -> Seam {
+  check_fixture(caller, edit tx, new.fixture)
+  error.found(tx.execute_one<Seam>("""
+    update {access.seams(caller)} set
+      fixture = {new.fixture}, process = {new.process},
+      start_x_mm = {new.start_x_mm}, start_y_mm = {new.start_y_mm}, start_z_mm = {new.start_z_mm},
+      end_x_mm = {new.end_x_mm}, end_y_mm = {new.end_y_mm}, end_z_mm = {new.end_z_mm},
+      travel_angle_deg = {new.travel_angle_deg}, work_angle_deg = {new.work_angle_deg},
+      wrist = {new.wrist}
+    where id = {id}
+    returning *
+    """))
+}
+
+fn delete_seam(caller: SignedIn<Text>, edit tx: Tx, id: Int) {
+  tx.must_change("delete from {access.seams(caller)} where id = {id}")
+}
