@@ -21,3 +21,6 @@
    fixture in the sequence, and so above every seam.
 5. The sheet has the sequence's steps, in order, as they were when the sequence was made.
 6. Nobody sees or changes another programmer's selections or sequences.
+
+## Other rules
+- Ties go by rising seam id even if the sort is descending, unless the sort itself has `-id`.

@@ -38,3 +38,7 @@ pub data Draft is Json {
 pub fn post_seam(client: TestClient, draft: Draft = Draft {}) -> Reply {
   client.post("/seams", json.encode(draft))
 }
+
+pub fn search(client: TestClient, filter: Str, sort: Str = "") -> Reply {
+  client.get("/seams?filter={filter.percent_encode()}&sort={sort.percent_encode()}")
+}

@@ -3,9 +3,9 @@ import json
 import keys { FakeKeys }
 import tasks
 import server/db { Schema }
-import server/scenarios { TestClient, anonymous }
+import server/scenarios { Reply, TestClient, anonymous }
 import server/test_db
-import ./helpers { Draft, add_programmer, admin, admin_token, post_seam, put_fixture }
+import ./helpers { Draft, add_programmer, admin, admin_token, post_seam, put_fixture, search }
 
 with scenarios
 
@@ -149,5 +149,63 @@ test "a retry doesn't add a seam twice, even if a reply is lost" {
     _ = simulate(only: [:lost_reply], () => post_seam(retrying))
     expect post_seam(retrying).status() == 201
     expect test_db.rows("select id from seam").size == 1
+  })
+}
+
+// ## Searching
+
+fn listed_ids(page: Reply) -> List<Int> {
+  List.filled_by(page.int_at("items.size"), i => page.int_at("items.{i}.id"))
+}
+
+fn add_five_seams(client: TestClient) {
+  _ = put_fixture(client, "a1", 800)
+  for draft in [
+    Draft { end_x_mm: 100 },
+    Draft { end_x_mm: 39.999 },
+    Draft { process: "tig", wrist: :flip },
+    Draft { fixture: "a1" },
+    Draft { wrist: :flip },
+  ] {
+    expect post_seam(client, draft).status() == 201
+  }
+}
+
+test "a filter picks seams, and a sort orders them with ties by rising id" {
+  with_programmer(ann => {
+    add_five_seams(ann)
+    for (filter, sort, ids) in [
+      ("", "", "1 2 3 4 5"),
+      (`fixture = "F12" and process = "mig" and length_mm >= 40`, "length_mm", "5 1"),
+      (`wrist = "flip" or safe_height_mm > 500`, "", "3 4 5"),
+      ("", "-length_mm", "1 3 4 5 2"),
+      ("", "wrist,-length_mm", "3 5 1 4 2"),
+      ("", "-fixture", "4 1 2 3 5"),
+      ("", "fixture,-id", "5 3 2 1 4"),
+      (`fixture = "F12' or '1' = '1"`, "", ""),
+    ] {
+      expect listed_ids(search(ann, filter, sort)).map(id => "{id}").join(" ") == ids
+    }
+
+    next = ann.get("/seams?sort=-length_mm&limit=2").text_at("next")
+    expect listed_ids(ann.get("/seams?sort=-length_mm&after={next}")) == [4, 5, 2]
+  })
+}
+
+test "a filter or a sort that makes no sense is refused" {
+  with_programmer(ann => {
+    for filter in [
+      "fixture =",
+      "colour = 1",
+      `length_mm = "long"`,
+      "(".repeat(2000),
+      `process = "\0"`,
+    ] {
+      expect search(ann, filter).status() == 400
+    }
+
+    for sort in ["colour", "id desc", "id; drop table seam", ","] {
+      expect search(ann, "", sort).status() == 400
+    }
   })
 }

@@ -1,19 +1,29 @@
 // The routes for the library's seams.
 import error
 import json { Json }
-import server/db { Tx }
+import server/db { Page, Tx }
 import server/http { Created, SignedIn }
+import server/owned
 import server/row
 import server/verbs { Verbs }
 import ./access
 import ./seam { Seam }
+import ./search
 import ./values { Angle, Coordinate, Name, Wrist }
 
 pub fn add_routes(edit router: http.Router<Text>) {
+  router.read("GET /seams", list_seams)
   router.read("GET /seams/:id", show_seam)
   router.change("POST /seams", add_seam)
   router.change("PUT /seams/:id", replace_seam)
   router.change("DELETE /seams/:id", delete_seam)
+}
+
+data Wanted is http.Query { filter: Text? = none, sort: Text = "" }
+
+// This also lets a programmer try a selection before saving it.
+fn list_seams(caller: SignedIn<Text>, wanted: Wanted, paging: owned.Wanted<100>) -> Page<Seam> {
+  search.query(caller, wanted.filter else "true", wanted.sort).page<Seam>(paging.page())
 }
 
 fn show_seam(caller: SignedIn<Text>, id: Int) -> Seam {

@@ -1,0 +1,47 @@
+// Turns a selection's filter and sort order into a query on the library.
+import error
+import filters
+import sql
+import server/db_query { column }
+import server/http { SignedIn }
+import ./access
+import ./planner { Selected }
+
+// Its rows can be read as a Selected or as a Seam. Fails with 400 if the filter or the sort order
+// is invalid.
+pub fn query(caller: SignedIn<Text>, filter: Str, sort: Str) -> db_query.Query {
+  condition = filters.parse(filter) catch e { fail error.with_field(e, "filter") }
+  var order = filters.parse_sort(sort) catch e { fail error.with_field(e, "sort") }
+
+  // Left to itself, db_query breaks the ties of a descending sort by falling id.
+  order.push(filters.Sort { path: ["id"] })
+  db_query.build("seams", condition, order, _ => library(caller))
+}
+
+fn library(caller: SignedIn<Text>) -> db_query.Table {
+  rows: sql.Rows<Selected> = """
+    select seam.*, fixture.safe_height_mm
+    from {access.seams(caller)} join {access.fixtures(caller)} on fixture.name = seam.fixture
+    """
+
+  db_query.table(
+    rows,
+    fields: [
+      column("id", :int),
+      column("fixture", :text),
+      column("process", :text),
+      column("start_x_mm", :decimal),
+      column("start_y_mm", :decimal),
+      column("start_z_mm", :decimal),
+      column("end_x_mm", :decimal),
+      column("end_y_mm", :decimal),
+      column("end_z_mm", :decimal),
+      column("travel_angle_deg", :decimal),
+      column("work_angle_deg", :decimal),
+      column("wrist", :text),
+      column("length_mm", :decimal),
+      column("safe_height_mm", :decimal),
+    ],
+    rule: filters.everything(),
+  )
+}
