@@ -75,3 +75,22 @@ pub Seams is row_ids.Table {
 }
 
 pub fn seams(_: SignedIn<Text>) -> sql.Writable<Seams, sql.Everyone> { Seams.rows() }
+
+// ## A programmer's own rows
+// Nobody else reaches these, not even an admin.
+
+pub type Selections {}
+
+Selections is tables.OfMember {
+  name = "selection"
+  member_column = "owner_id"
+}
+
+pub Selections is row_ids.Table {
+  Key = Int
+  fn column() -> row_ids.Column { Selections.whole().ids_in("id") }
+}
+
+pub fn own_selections(caller: SignedIn<Text>) -> sql.Writable<Selections> {
+  Selections.writable(caller.owner())
+}

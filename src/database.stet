@@ -65,5 +65,17 @@ pub Migrations is db.Schema {
         """,
       message: "A fixture's safe height has to be above all of its seams.",
     ),
+    db.step(
+      "create_selection",
+      """
+        create table selection (
+          id bigserial primary key,
+          owner_id bigint not null references account,
+          name text not null,
+          filter text not null,
+          sort text not null);
+        create index selection_by_owner on selection (owner_id, id)
+        """,
+    ),
   ]
 }

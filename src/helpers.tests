@@ -42,3 +42,11 @@ pub fn post_seam(client: TestClient, draft: Draft = Draft {}) -> Reply {
 pub fn search(client: TestClient, filter: Str, sort: Str = "") -> Reply {
   client.get("/seams?filter={filter.percent_encode()}&sort={sort.percent_encode()}")
 }
+
+pub fn selection_body(filter: Str, sort: Str = "", name: Str = "Left side") -> Text {
+  json.object().text("name", name).text("filter", filter).text("sort", sort).finish()
+}
+
+pub fn post_selection(client: TestClient, filter: Str, sort: Str = "") -> Reply {
+  client.post("/selections", selection_body(filter, sort))
+}

@@ -14,11 +14,13 @@ import ./accounts
 import ./database
 import ./fixtures
 import ./seams
+import ./selections
 
 fn add_routes(edit router: http.Router<Text>) {
   accounts.add_routes(edit router)
   fixtures.add_routes(edit router)
   seams.add_routes(edit router)
+  selections.add_routes(edit router)
   router.health("/healthz", () => true)
 }
 

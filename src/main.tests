@@ -5,7 +5,10 @@ import tasks
 import server/db { Schema }
 import server/scenarios { Reply, TestClient, anonymous }
 import server/test_db
-import ./helpers { Draft, add_programmer, admin, admin_token, post_seam, put_fixture, search }
+import ./helpers {
+  Draft, add_programmer, admin, admin_token, post_seam, post_selection, put_fixture, search,
+  selection_body,
+}
 
 with scenarios
 
@@ -207,5 +210,53 @@ test "a filter or a sort that makes no sense is refused" {
     for sort in ["colour", "id desc", "id; drop table seam", ","] {
       expect search(ann, "", sort).status() == 400
     }
+  })
+}
+
+// ## Selections
+
+test "a selection is saved as it was written, replaced and deleted" {
+  with_programmer(ann => {
+    added = post_selection(ann, "length_mm  >=  40", "-length_mm")
+    expect added.status() == 201
+    expect added.body
+      == `{"id":1,"name":"Left side","filter":"length_mm  >=  40","sort":"-length_mm"}`
+    expect ann.get("/selections").json_at("items.0") == added.body
+
+    expect ann.put("/selections/1", `{"name":"All","filter":"true"}`).status() == 200
+    expect ann.get("/selections/1").body == `{"id":1,"name":"All","filter":"true","sort":""}`
+    expect ann.delete("/selections/1").status() == 204 and ann.get("/selections/1").status() == 404
+  })
+}
+
+test "an invalid selection isn't saved" {
+  with_programmer(ann => {
+    saved = post_selection(ann, "true")
+    for (filter, sort) in [
+      ("", ""),
+      ("colour = 1", ""),
+      ("fixture > 1", ""),
+      ("fixture = \"\u{0}\"", ""),
+      ("true", "colour"),
+    ] {
+      expect post_selection(ann, filter, sort).status() == 400
+      expect ann.put("/selections/1", selection_body(filter, sort)).status() == 400
+    }
+
+    expect ann.get("/selections").json_at("items") == "[{saved.body}]"
+  })
+}
+
+test "a selection is only its owner's" {
+  with_programmer(ann => {
+    saved = post_selection(ann, "true")
+    for other in [add_programmer("bo"), admin()] {
+      expect other.get("/selections").int_at("items.size") == 0
+      expect other.get("/selections/1").status() == 404
+      expect other.put("/selections/1", selection_body("false")).status() == 404
+      expect other.delete("/selections/1").status() == 404
+    }
+
+    expect ann.get("/selections/1").body == saved.body
   })
 }

@@ -1,0 +1,67 @@
+// The routes for a programmer's saved selections. A selection is kept as the text that they wrote,
+// and picks its seams afresh for each sequence.
+import error
+import json { Json }
+import sql { Row }
+import server/db { Page, Tx }
+import server/http { Created, SignedIn }
+import server/owned
+import server/row
+import server/row_ids { Id }
+import server/verbs { Verbs }
+import ./access { Selections }
+import ./search
+import ./values { Name }
+
+pub fn add_routes(edit router: http.Router<Text>) {
+  router.read("GET /selections", list_selections)
+  router.read("GET /selections/:id", show_selection)
+  router.change("POST /selections", add_selection)
+  router.change("PUT /selections/:id", replace_selection)
+  router.change("DELETE /selections/:id", delete_selection)
+}
+
+pub data Selection is Json, Row { id: Id<Selections>, name: Name, filter: Text, sort: Text }
+
+fn list_selections(caller: SignedIn<Text>, paging: owned.Wanted<100>) -> Page<Selection> {
+  db.page<Selection>(access.own_selections(caller), "id", paging.page())
+}
+
+fn show_selection(caller: SignedIn<Text>, id: Int) -> Selection {
+  error.found(db.find<Selection>(access.own_selections(caller), id))
+}
+
+data SelectionInput is Json { name: Name, filter: Text, sort: Text = "" }
+
+// Refuses a selection that no sequence could be made from, while its author is there to mend it.
+fn SelectionInput.validate(self, caller: SignedIn<Text>) {
+  _ = search.query(caller, @filter, @sort)
+}
+
+fn add_selection(caller: SignedIn<Text>, edit tx: Tx, new: SelectionInput) -> Created<Selection> {
+  new.validate(caller)
+  Created(row.required(tx.execute_one<Selection>("""
+    insert into {access.own_selections(caller)} (name, filter, sort)
+    values ({new.name}, {new.filter}, {new.sort})
+    returning *
+    """)))
+}
+
+fn replace_selection(
+  caller: SignedIn<Text>,
+  edit tx: Tx,
+  id: Int,
+  new: SelectionInput,
+) -> Selection {
+  new.validate(caller)
+  error.found(tx.execute_one<Selection>("""
+    update {access.own_selections(caller)}
+    set name = {new.name}, "filter" = {new.filter}, sort = {new.sort}
+    where id = {id}
+    returning *
+    """))
+}
+
+fn delete_selection(caller: SignedIn<Text>, edit tx: Tx, id: Int) {
+  tx.must_change("delete from {access.own_selections(caller)} where id = {id}")
+}
