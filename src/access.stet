@@ -94,3 +94,19 @@ pub Selections is row_ids.Table {
 pub fn own_selections(caller: SignedIn<Text>) -> sql.Writable<Selections> {
   Selections.writable(caller.owner())
 }
+
+pub type Sequences {}
+
+Sequences is tables.OfMember {
+  name = "weld_sequence"
+  member_column = "owner_id"
+}
+
+pub Sequences is row_ids.Table {
+  Key = Int
+  fn column() -> row_ids.Column { Sequences.whole().ids_in("id") }
+}
+
+pub fn own_sequences(caller: SignedIn<Text>) -> sql.Writable<Sequences> {
+  Sequences.writable(caller.owner())
+}

@@ -77,5 +77,19 @@ pub Migrations is db.Schema {
         create index selection_by_owner on selection (owner_id, id)
         """,
     ),
+    db.step(
+      "create_weld_sequence",
+      """
+        create table weld_sequence (
+          id bigserial primary key,
+          owner_id bigint not null references account,
+          name text not null,
+          filter text not null,
+          sort text not null,
+          created_at timestamptz not null default now(),
+          steps text not null);
+        create index weld_sequence_by_owner on weld_sequence (owner_id, id)
+        """,
+    ),
   ]
 }

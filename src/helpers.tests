@@ -50,3 +50,24 @@ pub fn selection_body(filter: Str, sort: Str = "", name: Str = "Left side") -> T
 pub fn post_selection(client: TestClient, filter: Str, sort: Str = "") -> Reply {
   client.post("/selections", selection_body(filter, sort))
 }
+
+// Saves a selection, and asks for its sequence.
+pub fn make_sequence(client: TestClient, filter: Str, sort: Str = "") -> Reply {
+  client.post("/selections/{post_selection(client, filter, sort).int_at("id")}/sequences", "")
+}
+
+// A sequence's steps in short, such as "3 flip@500.000 1", where the second is a retract.
+pub fn outline(sequence: Reply) -> Text {
+  var words = List<Text>()
+  for step in json.parse(sequence.body).at("steps").items() {
+    words.push(
+      if step.at("action").text() == "weld" {
+        "{step.at("id").int()}"
+      } else {
+        "{step.at("wrist").text()}@{step.at("safe_height_mm").json()}"
+      }
+    )
+  }
+
+  words.join(" ")
+}

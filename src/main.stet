@@ -15,12 +15,14 @@ import ./database
 import ./fixtures
 import ./seams
 import ./selections
+import ./sequences
 
 fn add_routes(edit router: http.Router<Text>) {
   accounts.add_routes(edit router)
   fixtures.add_routes(edit router)
   seams.add_routes(edit router)
   selections.add_routes(edit router)
+  sequences.add_routes(edit router)
   router.health("/healthz", () => true)
 }
 

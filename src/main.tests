@@ -3,11 +3,11 @@ import json
 import keys { FakeKeys }
 import tasks
 import server/db { Schema }
-import server/scenarios { Reply, TestClient, anonymous }
+import server/scenarios { Reply, TestClient, anonymous, kill, start }
 import server/test_db
 import ./helpers {
-  Draft, add_programmer, admin, admin_token, post_seam, post_selection, put_fixture, search,
-  selection_body,
+  Draft, add_programmer, admin, admin_token, make_sequence, outline, post_seam, post_selection,
+  put_fixture, search, selection_body,
 }
 
 with scenarios
@@ -258,5 +258,69 @@ test "a selection is only its owner's" {
     }
 
     expect ann.get("/selections/1").body == saved.body
+  })
+}
+
+// ## Sequences
+
+test "a sequence has the selected seams in order, with a retract at each wrist flip" {
+  with_programmer(ann => {
+    add_five_seams(ann)
+    made =
+      make_sequence(ann, `fixture = "F12" and process = "mig" and length_mm >= 40`, "length_mm")
+    expect made.status() == 201 and outline(made) == "5 no_flip@500.000 1"
+    expect made.json_at("steps.0") == ann.get("/seams/5").body.replace("\{", `{"action":"weld",`)
+
+    expect outline(make_sequence(ann, "true", "-length_mm"))
+      == "1 flip@800.000 3 no_flip@800.000 4 flip@800.000 5 no_flip@800.000 2"
+    expect outline(make_sequence(ann, "true", "wrist")) == "3 5 no_flip@800.000 1 2 4"
+    expect outline(make_sequence(ann, "id = 3")) == "3"
+    expect make_sequence(ann, "false").json_at("steps") == "[]"
+    expect ann.post("/selections/99/sequences", "").status() == 404
+  })
+}
+
+test "a sequence stays as it was made, and a new one sees the library's changes" {
+  with_programmer(ann => {
+    add_five_seams(ann)
+    made = make_sequence(ann, `fixture = "F12"`)
+    expect ann.delete("/seams/2").status() == 204
+    expect ann.put("/seams/3", json.encode(Draft {})).status() == 200
+    expect put_fixture(ann, "F12", 600).status() == 200
+    expect outline(ann.post("/selections/1/sequences", "")) == "1 3 flip@600.000 5"
+    expect ann.delete("/selections/1").status() == 204
+
+    kill()
+    start([])
+    expect ann.get("/sequences/1").body == made.body
+    expect listed_ids(ann.get("/sequences")) == [2, 1]
+    expect ann.delete("/sequences/1").status() == 204 and ann.get("/sequences/1").status() == 404
+  })
+}
+
+test "a sequence that's made while a seam moves has that seam once, as it was or as it became" {
+  with_programmer(ann => {
+    add_five_seams(ann)
+    bo = add_programmer("bo")
+    _ = post_selection(ann, "id in (1, 2)", "length_mm")
+    moved = json.encode(Draft { fixture: "a1", end_x_mm: 1, wrist: :flip })
+    replies = tasks.map_index(2, i => {
+      if i == 0 { ann.post("/selections/1/sequences", "") } else { bo.put("/seams/1", moved) }
+    })
+
+    expect replies[1].status() == 200
+    expect outline(replies[0]) is "2 1" | "1 no_flip@800.000 2"
+  })
+}
+
+test "a retry gets the same sequence, even if a reply is lost and a seam is deleted" {
+  with_programmer(ann => {
+    _ = (post_seam(ann), post_selection(ann, "true"))
+    retrying = ann.with_header("idempotency-key", "k")
+    _ = simulate(only: [:lost_reply], () => retrying.post("/selections/1/sequences", ""))
+    made = retrying.post("/selections/1/sequences", "")
+    expect outline(made) == "1" and ann.delete("/seams/1").status() == 204
+    expect retrying.post("/selections/1/sequences", "").body == made.body
+    expect ann.get("/sequences").int_at("items.size") == 1
   })
 }

@@ -1,0 +1,83 @@
+// The routes for a programmer's sequences. A sequence has its own copy of its selection and its
+// seams, so it stays as it was made, whatever happens to the library.
+import error
+import json { Json }
+import sql { Row }
+import server/db { Page, Tx }
+import server/http { Created, SignedIn }
+import server/owned
+import server/row
+import server/row_ids { Id }
+import server/verbs { Verbs }
+import ./access { Sequences }
+import ./planner { Selected, Step }
+import ./search
+import ./selections { Selection }
+
+// A sequence is held in memory whole, so it needs a limit. Real ones have far fewer seams.
+const max_seams = 10_000
+
+pub fn add_routes(edit router: http.Router<Text>) {
+  router.read("GET /sequences", list_sequences)
+  router.change("DELETE /sequences/:id", delete_sequence)
+
+  router.with(http.Options { cpu: 2s }, group => {
+    group.change("POST /selections/:id/sequences", add_sequence)
+    group.read("GET /sequences/:id", show_sequence)
+  })
+}
+
+type Steps = distinct List<Step>
+Steps is Json { is_saved = true }
+
+data Sequence is Json, Row {
+  id: Id<Sequences>,
+  name: Text,
+  filter: Text,
+  sort: Text,
+  created_at: Moment,
+  steps: json.AsText<Steps>,
+}
+
+// The steps are part of the sequence's own row, and outlast the seams that they were copied from.
+Sequence is row_ids.Searchable { skip steps }
+
+data Summary is Json, Row { id: Int, name: Text, filter: Text, sort: Text, created_at: Moment }
+
+fn list_sequences(caller: SignedIn<Text>, paging: owned.Wanted<100>) -> Page<Summary> {
+  db.page<Summary>(access.own_sequences(caller), "id desc", paging.page())
+}
+
+fn show_sequence(caller: SignedIn<Text>, id: Int) -> Sequence {
+  error.found(db.find<Sequence>(access.own_sequences(caller), id))
+}
+
+// This is one transaction, so it sees the selection, the seams and the fixtures at one moment.
+fn add_sequence(caller: SignedIn<Text>, edit tx: Tx, id: Int) -> Created<Sequence> {
+  selection = error.found(tx.find<Selection>(access.own_selections(caller), id))
+  steps = json.AsText(Steps(planner.plan(select_seams(caller, edit tx, selection))))
+  Created(row.required(tx.execute_one<Sequence>("""
+    insert into {access.own_sequences(caller)} (name, filter, sort, steps)
+    values ({selection.name}, {selection.filter}, {selection.sort}, {steps})
+    returning *
+    """)))
+}
+
+// Returns all of the selection's seams, in its order. It fails rather than leave any out.
+fn select_seams(caller: SignedIn<Text>, edit tx: Tx, selection: Selection) -> List<Selected> {
+  query = search.query(caller, selection.filter, selection.sort)
+  count = row.required(tx.one<Int>(query.select_count()))
+  if count > max_seams {
+    fail error.new(
+      422,
+      "the selection has {count} seams, and a sequence can have at most {max_seams}",
+      code: "too_many_seams",
+    )
+  }
+
+  tx.all<Selected>(query.select<Selected>())
+}
+
+fn delete_sequence(caller: SignedIn<Text>, edit tx: Tx, id: Int) {
+  tx.must_change("delete from {access.own_sequences(caller)} where id = {id}")
+}
