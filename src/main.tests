@@ -324,3 +324,49 @@ test "a retry gets the same sequence, even if a reply is lost and a seam is dele
     expect ann.get("/sequences").int_at("items.size") == 1
   })
 }
+
+// ## Sheets
+
+const sheet_header: Str = "step,action,wrist,safe_height_mm,seam_id,fixture,process,start_x_mm,start_y_mm,start_z_mm,end_x_mm,end_y_mm,end_z_mm,travel_angle_deg,work_angle_deg,length_mm"
+
+test "a sheet has a row for each step, as the sequence was made" {
+  with_programmer(ann => {
+    _ = put_fixture(ann, `Träger "7", left`, 650)
+    _ = post_seam(ann)
+    _ = post_seam(ann, Draft {
+      fixture: `Träger "7", left`,
+      process: "tig",
+      start_x_mm: -1.5,
+      start_y_mm: 2,
+      start_z_mm: 3,
+      end_x_mm: 4,
+      end_y_mm: 5,
+      end_z_mm: 6,
+      travel_angle_deg: -7,
+      work_angle_deg: 8.125,
+      wrist: :flip,
+    })
+
+    _ = make_sequence(ann, "true", "length_mm")
+    expect ann.delete("/seams/1").status() == 204
+
+    sheet = ann.get("/sequences/1/sheet.csv")
+    expect sheet.header("content-type") == "text/csv; charset=utf-8"
+    expect sheet.header("content-disposition").contains("sequence-1.csv")
+    rows: List<Str> = [
+      sheet_header,
+      `1,weld,flip,,2,"Träger ""7"", left",tig,-1.500,2.000,3.000,4.000,5.000,6.000,-7.000,8.125,6.946`,
+      "2,retract,no_flip,650.000,,,,,,,,,,,,",
+      "3,weld,no_flip,,1,F12,mig,0.000,0.000,0.000,40.000,0.000,0.000,10.000,45.000,40.000",
+    ]
+    expect sheet.bytes() == "{rows.join("\r\n")}\r\n".bytes
+  })
+}
+
+test "the sheet of an empty sequence has just its header" {
+  with_programmer(ann => {
+    _ = make_sequence(ann, "true")
+    expect ann.get("/sequences/1/sheet.csv").body == "{sheet_header}\r\n"
+    expect ann.get("/sequences/2/sheet.csv").status() == 404
+  })
+}

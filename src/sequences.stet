@@ -8,11 +8,13 @@ import server/http { Created, SignedIn }
 import server/owned
 import server/row
 import server/row_ids { Id }
+import server/sheets
 import server/verbs { Verbs }
 import ./access { Sequences }
 import ./planner { Selected, Step }
 import ./search
 import ./selections { Selection }
+import ./sheet
 
 // A sequence is held in memory whole, so it needs a limit. Real ones have far fewer seams.
 const max_seams = 10_000
@@ -24,6 +26,7 @@ pub fn add_routes(edit router: http.Router<Text>) {
   router.with(http.Options { cpu: 2s }, group => {
     group.change("POST /selections/:id/sequences", add_sequence)
     group.read("GET /sequences/:id", show_sequence)
+    group.read("GET /sequences/:id/sheet.csv", download_sheet)
   })
 }
 
@@ -50,6 +53,10 @@ fn list_sequences(caller: SignedIn<Text>, paging: owned.Wanted<100>) -> Page<Sum
 
 fn show_sequence(caller: SignedIn<Text>, id: Int) -> Sequence {
   error.found(db.find<Sequence>(access.own_sequences(caller), id))
+}
+
+fn download_sheet(caller: SignedIn<Text>, id: Int) -> http.Response {
+  sheets.download("sequence-{id}.csv", sheet.of(show_sequence(caller, id).steps.value.value))
 }
 
 // This is one transaction, so it sees the selection, the seams and the fixtures at one moment.
