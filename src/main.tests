@@ -1,6 +1,7 @@
 // These tests run the real server beside an empty database, on a simulated network and clock.
 import json
 import keys { FakeKeys }
+import random
 import tasks
 import server/db { Schema }
 import server/scenarios { Reply, TestClient, anonymous, kill, start }
@@ -9,6 +10,7 @@ import ./helpers {
   Draft, add_programmer, admin, admin_token, make_sequence, outline, post_seam, post_selection,
   put_fixture, search, selection_body,
 }
+import ./model
 
 with scenarios
 
@@ -322,6 +324,32 @@ test "a retry gets the same sequence, even if a reply is lost and a seam is dele
     expect outline(made) == "1" and ann.delete("/seams/1").status() == 204
     expect retrying.post("/selections/1/sequences", "").body == made.body
     expect ann.get("/sequences").int_at("items.size") == 1
+  })
+}
+
+test "sequences match a plain model's" {
+  set_time_limit(120s)
+  var rng = random.new(each(1, 2, 3))
+  with_programmer(ann => {
+    for (name, safe_height) in model.fixtures { _ = put_fixture(ann, name, safe_height) }
+
+    var library = List<model.Stored>()
+    for _ in 0..30 {
+      draft = model.any_draft(edit rng)
+      library.push(model.Stored { id: post_seam(ann, draft).int_at("id"), draft })
+    }
+
+    for _ in 0..50 {
+      // Each change also moves a row in the table, so that the rows don't stay in order of id.
+      changed = rng.below(library.size)
+      library[changed].draft = model.any_draft(edit rng)
+      body = json.encode(library[changed].draft)
+      expect ann.put("/seams/{library[changed].id}", body).status() == 200
+
+      request = model.any_request(edit rng)
+      expect outline(make_sequence(ann, request.filter(), request.sort()))
+        == request.outline(library)
+    }
   })
 }
 
