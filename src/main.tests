@@ -3,7 +3,9 @@ import json
 import keys { FakeKeys }
 import random
 import tasks
+import server/access_test { Customer }
 import server/db { Schema }
+import server/request_search
 import server/scenarios { Reply, TestClient, anonymous, kill, start }
 import server/test_db
 import ./helpers {
@@ -11,6 +13,7 @@ import ./helpers {
   put_fixture, search, selection_body,
 }
 import ./model
+import ./values { Wrist }
 
 with scenarios
 
@@ -397,4 +400,36 @@ test "the sheet of an empty sequence has just its header" {
     expect ann.get("/sequences/1/sheet.csv").body == "{sheet_header}\r\n"
     expect ann.get("/sequences/2/sheet.csv").status() == 404
   })
+}
+
+// ## Every route
+// These tests find the routes by themselves, so they cover any that are added.
+
+fn set_up_programmer(name: Str) -> Customer {
+  programmer = add_programmer(name)
+  for fixture in ["F12", "spare"] { _ = put_fixture(programmer, fixture) }
+  for wrist in Wrist.all { _ = post_seam(programmer, Draft { wrist }) }
+
+  body = selection_body(`fixture = "F12" and process != "{name}"`, "-length_mm", "{name}'s")
+  for _ in 0..2 {
+    id = programmer.post("/selections", body).int_at("id")
+    _ = programmer.put("/selections/{id}", body)
+    _ = programmer.post("/selections/{id}/sequences", "")
+  }
+
+  for list in ["/selections", "/sequences"] {
+    _ = programmer.get("{list}?after={programmer.get("{list}?limit=1").text_at("next")}")
+  }
+
+  Customer { people: [programmer], staff: [admin()], staff_only: ["/accounts/*"] }
+}
+
+test "each route keeps programmers' selections and sequences apart" {
+  set_time_limit(5m)
+  access_test.run(with_server, set_up_programmer, [:shared("/fixtures/*"), :shared("/seams/*")])
+}
+
+test "no request breaks a rule or gets a 500" (seed: request_search.Seed) {
+  set_time_limit(5m)
+  request_search.run(with_server, seed, set_up_programmer)
 }
