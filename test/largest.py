@@ -1,0 +1,93 @@
+#!/usr/bin/env python3
+"""Runs the largest sequence that's allowed, and the largest selections, through the built server."""
+import csv
+import http.client
+import io
+import json
+import os
+import subprocess
+import time
+
+MAX_SEAMS = 10_000
+TOKEN = "a token for this script only"
+LONGEST_NAME = "\U00020000" * 100  # Each of these letters takes four bytes.
+
+connection = http.client.HTTPConnection("127.0.0.1", int(os.environ["PORT"]), timeout=60)
+
+
+def call(method, path, body=None, status=200):
+    headers = {"authorization": f"Bearer {TOKEN}", "content-type": "application/json"}
+    began = time.monotonic()
+    connection.request(method, path, body and json.dumps(body), headers)
+    reply = connection.getresponse()
+    text = reply.read().decode()
+    if len(text) > 100_000:
+        print(f"{method} {path}: {len(text)} characters in {time.monotonic() - began:.2f} s")
+    assert reply.status == status, (method, path, reply.status, text[:300])
+    return text
+
+
+def wait_until_up():
+    for _ in range(600):
+        try:
+            return call("GET", "/healthz")
+        except ConnectionError:
+            connection.close()
+            time.sleep(0.1)
+    raise TimeoutError("the server didn't start")
+
+
+def make_sequence(filter, sort="", status=201):
+    selection = {"name": "Largest", "filter": filter, "sort": sort}
+    id = json.loads(call("POST", "/selections", selection, 201))["id"]
+    return json.loads(call("POST", f"/selections/{id}/sequences", status=status))
+
+
+def fill_library():
+    """Adds one seam more than a sequence can have. The wrist flips at every one."""
+    name = "".join(f"%{byte:02X}" for byte in LONGEST_NAME.encode())
+    call("PUT", f"/fixtures/{name}", {"safe_height_mm": 1_000_000})
+    seam = {
+        "fixture": LONGEST_NAME, "process": LONGEST_NAME,
+        "start_x_mm": -999_999.999, "start_y_mm": -999_999.999, "start_z_mm": -999_999.999,
+        "end_x_mm": 999_999.999, "end_y_mm": 999_999.999, "end_z_mm": 999_999.999,
+        "travel_angle_deg": -359.999, "work_angle_deg": -359.999,
+    }
+    seams = ({**seam, "wrist": ["flip", "no_flip"][n % 2]} for n in range(MAX_SEAMS + 1))
+    return [json.loads(call("POST", "/seams", each, 201))["id"] for each in seams]
+
+
+def check_largest_sequence(ids):
+    assert make_sequence("true", status=422)["code"] == "too_many_seams"
+
+    made = make_sequence(f"id < {ids[-1]}", "-length_mm")
+    steps = made["steps"]
+    assert [step["id"] for step in steps[::2]] == ids[:-1]
+    assert [step["action"] for step in steps[1::2]] == ["retract"] * (MAX_SEAMS - 1)
+    assert json.loads(call("GET", f"/sequences/{made['id']}")) == made
+
+    rows = csv.DictReader(io.StringIO(call("GET", f"/sequences/{made['id']}/sheet.csv")))
+    assert [(row["action"], row["seam_id"], row["wrist"]) for row in rows] == [
+        (step["action"], str(step.get("id", "")), step["wrist"]) for step in steps
+    ]
+
+
+def check_largest_selections(ids):
+    def welded(filter):
+        return [step["id"] for step in make_sequence(filter)["steps"] if step["action"] == "weld"]
+
+    assert welded(f"id in ({','.join(map(str, ids[1:]))})") == ids[1:]
+    assert welded(" or ".join(f"id = {id}" for id in ids[:499])) == ids[:499]
+
+
+server = subprocess.Popen(
+    [os.environ["PROGRAM"]], env={**os.environ, "ADMIN_TOKEN": TOKEN}, stderr=open("log", "w")
+)
+try:
+    wait_until_up()
+    ids = fill_library()
+    check_largest_sequence(ids)
+    check_largest_selections(ids)
+finally:
+    server.terminate()
+    server.wait()
