@@ -24,3 +24,23 @@
 
 ## Other rules
 - Ties go by rising seam id even if the sort is descending, unless the sort itself has `-id`.
+- Text sorts by its bytes, so `F12` is before `F2`, and `Z` before `a`. `=` and `in` tell upper case
+  from lower, while `contains`, `starts_with` and `like` ignore it in ASCII letters.
+- A selection is refused when it's saved if it's blank, malformed, names an unknown field, or has
+  about 500 comparisons and sort keys. Its values aren't checked, so `wrist = "flop"` picks nothing.
+- A selection that picks nothing gives a sequence with no steps.
+- A selection of more than 10,000 seams gets 422, and is never cut short. A request's body can have
+  64 KiB.
+- A retry of a request for a sequence gets 409 `already_done` if the first reply was over 1 MiB. The
+  sequence is in the list.
+- Positions are in the cell's frame, with z up, and within 1,000,000 mm of its origin. Angles are
+  from -360 to 360 degrees. A number with more than three decimal places is refused, not rounded.
+- A seam's length is the straight line between its ends, rounded to 0.001 mm, and filters and sorts
+  use that rounded value. It may be 0, as for a tack.
+- A seam's fixture has to be in the library. A fixture can't be renamed, or deleted while it has
+  seams (409). A write that would leave a seam at or above its fixture's safe height gets 409.
+- A name has 1 to 100 printable characters, begins with a letter or a digit, and doesn't end with a
+  space. In a path, a slash in a fixture's name is written `%2F`.
+- Any programmer may change any fixture or seam, and the last write wins.
+- Deleting a selection, a seam or a fixture leaves the sequences that were made from it.
+- An admin can't see other people's selections or sequences, but can issue a token for any account.

@@ -1,4 +1,104 @@
 # Seam Library Sequencer
 
-An HTTP service that keeps a library of weld seams in Postgres, and turns a saved selection of them
-into a welding sequence.
+An HTTP service for welding robot programmers. It keeps a library of each fixture's seams in
+Postgres. A programmer saves a selection of seams with a sort order, and asks for a sequence: those
+seams in order, with a retract to a safe height wherever the wrist has to flip. The sequence can be
+downloaded as a CSV sheet.
+
+## Running it
+
+It needs Postgres 14 or later. This builds it, and serves it on a development database:
+
+    export ADMIN_TOKEN=$(openssl rand -hex 16)
+    stet build
+    kit/bin/with-database tmp/main &
+
+For production, build with `stet release`, and set `DATABASE_URL` and `ADMIN_TOKEN` (16 bytes or
+more). It creates its own tables. It listens on 127.0.0.1:8080 unless `HOST` or `PORT` is set, and
+`HOSTS` lists the names that it answers to.
+
+## An example
+
+    api() { route=$1; shift; curl -s "127.0.0.1:8080$route" -H "Authorization: Bearer $TOKEN" "$@"; echo; }
+
+    # The admin adds a programmer, who gets account 2, and hands out their token.
+    TOKEN=$ADMIN_TOKEN
+    api /accounts --json '{"name": "Ann"}'
+    TOKEN=$(api /accounts/2/token -X POST | cut -d '"' -f 4)
+
+    api /fixtures/F12 -X PUT --json '{"safe_height_mm": 300}'
+    api /seams --json '{"fixture": "F12", "process": "mig", "wrist": "no_flip",
+      "start_x_mm": 0, "start_y_mm": 0, "start_z_mm": 20, "end_x_mm": 50, "end_y_mm": 0, "end_z_mm": 20,
+      "travel_angle_deg": 10, "work_angle_deg": 45}'
+    api /seams --json '{"fixture": "F12", "process": "mig", "wrist": "flip",
+      "start_x_mm": 0, "start_y_mm": 80, "start_z_mm": 20, "end_x_mm": 120, "end_y_mm": 80, "end_z_mm": 20,
+      "travel_angle_deg": 10, "work_angle_deg": -45}'
+
+    api /selections --json '{"name": "Long MIG seams", "sort": "-length_mm",
+      "filter": "fixture = \"F12\" and process = \"mig\" and length_mm >= 40"}'
+    api /selections/1/sequences -X POST
+    api /sequences/1/sheet.csv
+
+The sheet has a row for each step. A retract's row says how high the torch rises, and which
+configuration the wrist turns to there.
+
+    step,action,wrist,safe_height_mm,seam_id,fixture,process,start_x_mm,start_y_mm,start_z_mm,end_x_mm,end_y_mm,end_z_mm,travel_angle_deg,work_angle_deg,length_mm
+    1,weld,flip,,2,F12,mig,0.000,80.000,20.000,120.000,80.000,20.000,10.000,-45.000,120.000
+    2,retract,no_flip,300.000,,,,,,,,,,,,
+    3,weld,no_flip,,1,F12,mig,0.000,0.000,20.000,50.000,0.000,20.000,10.000,45.000,50.000
+
+## Routes
+
+All programmers share the fixtures and seams. Selections and sequences are their owner's alone.
+
+| Route | What it does |
+|-|-|
+| `POST /accounts` | Adds an account, from a `name` and an optional `role` (`programmer` or `admin`). For admins |
+| `POST /accounts/:id/token` | Returns a new token for the account, and ends its last one. For admins |
+| `GET /fixtures` | Lists the fixtures |
+| `PUT`, `GET`, `DELETE /fixtures/:name` | Saves, shows or deletes a fixture, which has a `safe_height_mm` |
+| `POST /seams` | Adds a seam, from all of the fields in the example |
+| `GET /seams?filter=…&sort=…` | Lists the seams. Use it to try a selection |
+| `GET`, `PUT`, `DELETE /seams/:id` | Shows, replaces or deletes a seam |
+| `POST`, `GET /selections` | Saves a selection, from a `name`, a `filter` and an optional `sort`, or lists them |
+| `GET`, `PUT`, `DELETE /selections/:id` | Shows, replaces or deletes a selection |
+| `POST /selections/:id/sequences` | Makes a sequence from the library as it is now, and keeps it |
+| `GET /sequences` | Lists the sequences, newest first, without their steps |
+| `GET`, `DELETE /sequences/:id` | Shows or deletes a sequence |
+| `GET /sequences/:id/sheet.csv` | Downloads a sequence |
+| `GET /healthz` | Says whether the server is up. It needs no token |
+
+A list has up to 100 `items`. If it has a `next`, pass that as `?after=` for more. A refusal has an
+`error` that says why. To retry a write safely, send the same `Idempotency-Key` header each time.
+
+## Filters and sort orders
+
+Both can name any field of a seam: those in the example, its `id`, its `length_mm`, and its
+fixture's `safe_height_mm`.
+
+A filter has comparisons (`=`, `!=`, `<`, `<=`, `>`, `>=`, `in (…)`, `contains`, `starts_with` and
+`like`), joined by `and`, `or`, `not` and parentheses. Text goes in quotes, as in `wrist = "flip"`.
+The filter `true` selects every seam.
+
+A sort order is a list of fields such as `wrist,-length_mm`, where a minus sign means descending.
+
+## What's proved and what's tested
+
+**Proved** of the planner (src/planner.stet), for any list of seams that it's given:
+- It welds exactly those seams, unchanged and in the order given.
+- There's one retract between two consecutive seams if their wrist configurations differ, and it
+  turns the wrist for the second. There are no other retracts.
+- Each retract goes to the highest safe height among those seams' fixtures, which is above both ends
+  of every one of the seams.
+
+**Checked at run time:** the database refuses any write that would leave a seam at or above its
+fixture's safe height, and that's checked again for each seam that goes to the planner.
+
+**Only tested:**
+- Picking the seams, sorting them and finding their fixtures' safe heights, which the database does.
+  Sequences are compared with a plain model's, on generated seams and selections.
+- Saving a sequence, and writing it as JSON and as a sheet, up to the largest that's allowed.
+- That programmers can't reach each other's selections and sequences, on every route.
+- Retries, and programmers who act at the same time.
+
+NOTES.md has the open questions, and the smaller rules.
