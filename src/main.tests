@@ -1,7 +1,7 @@
 // These tests run the real server beside an empty database, on a simulated network and clock.
 import json
 import keys { FakeKeys }
-import random
+import random { Rng }
 import tasks
 import server/access_test { Customer }
 import server/db { Schema }
@@ -330,32 +330,6 @@ test "a retry gets the same sequence, even if a reply is lost and a seam is dele
   })
 }
 
-test "sequences match a plain model's" {
-  set_time_limit(120s)
-  var rng = random.new(each(1, 2, 3))
-  with_programmer(ann => {
-    for (name, safe_height) in model.fixtures { _ = put_fixture(ann, name, safe_height) }
-
-    var library = List<model.Stored>()
-    for _ in 0..30 {
-      draft = model.any_draft(edit rng)
-      library.push(model.Stored { id: post_seam(ann, draft).int_at("id"), draft })
-    }
-
-    for _ in 0..50 {
-      // Each change also moves a row in the table, so that the rows don't stay in order of id.
-      changed = rng.below(library.size)
-      library[changed].draft = model.any_draft(edit rng)
-      body = json.encode(library[changed].draft)
-      expect ann.put("/seams/{library[changed].id}", body).status() == 200
-
-      request = model.any_request(edit rng)
-      expect outline(make_sequence(ann, request.filter(), request.sort()))
-        == request.outline(library)
-    }
-  })
-}
-
 // ## Sheets
 
 const sheet_header: Str = "step,action,wrist,safe_height_mm,seam_id,fixture,process,start_x_mm,start_y_mm,start_z_mm,end_x_mm,end_y_mm,end_z_mm,travel_angle_deg,work_angle_deg,length_mm"
@@ -399,6 +373,57 @@ test "the sheet of an empty sequence has just its header" {
     _ = make_sequence(ann, "true")
     expect ann.get("/sequences/1/sheet.csv").body == "{sheet_header}\r\n"
     expect ann.get("/sequences/2/sheet.csv").status() == 404
+  })
+}
+
+// ## Against a plain model
+
+// Replaces a seam. That also moves its row, so that the table doesn't stay in order of id.
+fn change_any_seam(client: TestClient, edit rng: Rng, edit library: [model.Stored]) {
+  edit seam = library[rng.below(library.size)]
+  seam.draft = model.any_draft(edit rng)
+  expect client.put("/seams/{seam.id}", json.encode(seam.draft)).status() == 200
+}
+
+fn fill_library(client: TestClient, edit rng: Rng) -> List<model.Stored> {
+  for (name, safe_height) in model.fixtures { _ = put_fixture(client, name, safe_height) }
+
+  var library = List<model.Stored>()
+  for _ in 0..30 {
+    draft = model.any_draft(edit rng)
+    library.push(model.Stored { id: post_seam(client, draft).int_at("id"), draft })
+  }
+
+  for _ in 0..10 { change_any_seam(client, edit rng, edit library) }
+  library
+}
+
+fn compare_with_model(client: TestClient, request: model.Request, library: [model.Stored]) {
+  expect outline(make_sequence(client, request.filter(), request.sort()))
+    == request.outline(library)
+}
+
+test "each field filters and sorts as it does in a plain model" {
+  set_time_limit(120s)
+  with_programmer(ann => {
+    var rng = random.new(1)
+    library = fill_library(ann, edit rng)
+    for field in model.Field.all {
+      for request in model.requests_about(field, library) {
+        compare_with_model(ann, request, library)
+      }
+    }
+  })
+}
+
+test "sequences match a plain model's" (seed: u32) {
+  set_time_limit(120s)
+  with_programmer(ann => {
+    var rng = random.new(seed), library = fill_library(ann, edit rng)
+    for _ in 0..50 {
+      change_any_seam(ann, edit rng, edit library)
+      compare_with_model(ann, model.any_request(edit rng, library), library)
+    }
   })
 }
 

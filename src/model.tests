@@ -1,67 +1,265 @@
-// A slow and obvious sequencer, written from SPEC.md's words, to compare the server's answers with.
-// It calls none of the server's code. It also makes up the seams and the selections to try, from
-// few values, so that ties are common.
+// A slow and obvious sequencer, written from the words of SPEC.md and NOTES.md, to compare the
+// server's answers with. It calls none of the server's code. It also makes up the seams and the
+// selections to try, from few values, so that ties are common.
 import random { Rng }
 import ./helpers { Draft }
-import ./values { Angle, Coordinate, Wrist }
+import ./values { Angle, Coordinate, Millimeters, Wrist }
 
-// The names sort one way by their bytes, and another way in a dictionary.
-pub const fixtures: List<(Text, Int)> = [("F12", 500), ("F2", 900), ("a1", 200), ("Ä", 700)]
+// The names sort one way by their bytes, and another way in a dictionary. Some have characters that
+// mean something in SQL's `like`, or in CSV.
+pub const fixtures: List<(Text, Int)> = [
+  ("F12", 500),
+  ("F2", 900),
+  ("f_2", 500),
+  ("a1", 200),
+  ("Ä", 700),
+  (`ä "5%", a\b`, 1000),
+]
+
+// ## Seams
 
 pub data Stored { id: Int, draft: Draft }
 
 fn pick<T: Copy>(edit rng: Rng, choices: [T]) -> T { choices[rng.below(choices.size)] }
 
-// Each seam lies along the x axis from 0, so its length is where it ends.
+// How far a seam runs along each axis. The last four are within 0.001 mm of 40 mm, and three of
+// them round to it.
+const runs: List<[Millimeters; 3]> = [
+  [0, 0, 0],
+  [-9, 0, 0],
+  [1, 1, -1],
+  [0, 39.999, 0],
+  [0, -60, 80],
+  [40, 0, 0],
+  [39.999, 0, 0.25],
+  [0.2, -40, 0],
+  [0.2, 0.001, 40],
+]
+
 pub fn any_draft(edit rng: Rng) -> Draft {
+  x = pick<Coordinate>(edit rng, [-100, 0, 9, 10.5])
+  y = pick<Coordinate>(edit rng, [-0.001, 20, 100])
+  z = pick<Coordinate>(edit rng, [-30, 5, 119.999])
+  run = pick(edit rng, runs)
   Draft {
     fixture: pick(edit rng, fixtures).0,
-    process: pick<Text>(edit rng, ["mig", "MIG", "tig"]),
-    end_x_mm: pick<Coordinate>(edit rng, [0, 9, 39.999, 40, 100]),
+    process: pick<Text>(edit rng, ["mig", "MIG", "tig", "mig/mag"]),
+    start_x_mm: x,
+    start_y_mm: y,
+    start_z_mm: z,
+    end_x_mm: x + run[0],
+    end_y_mm: y + run[1],
+    end_z_mm: z + run[2],
+    travel_angle_deg: pick<Angle>(edit rng, [-360, -0.5, 7.125, 10]),
     work_angle_deg: pick<Angle>(edit rng, [-45, -5, 45]),
     wrist: pick(edit rng, Wrist.all),
   }
 }
 
-table Condition | text: Str {
-  anything      | "true"
-  on_f12        | `fixture = "F12"`
-  off_f2        | `fixture != "F2"`
-  is_mig        | `process = "mig"`
-  is_long       | "length_mm >= 40"
-  leans_or_tig  | `(work_angle_deg < 0 or process in ("tig"))`
+// Pythagoras in whole thousandths of a millimeter, rounded to the nearest.
+fn length(seam: Draft) -> Millimeters {
+  sides = [
+    seam.end_x_mm - seam.start_x_mm,
+    seam.end_y_mm - seam.start_y_mm,
+    seam.end_z_mm - seam.start_z_mm,
+  ]
+
+  square = sides.sum(side => side.units * side.units)
+  Millimeters.units(((4 * square).isqrt() + 1) / 2)
 }
 
-fn Condition.holds(self, seam: Draft) -> Bool {
+fn safe_height(seam: Draft) -> Millimeters {
+  (_, height) = fixtures.first_where(((name, _)) => name == seam.fixture) else panic("no fixture")
+  Millimeters.units(height * 1000)
+}
+
+// ## Fields
+
+pub type Field =
+  | id
+  | fixture
+  | process
+  | start_x_mm
+  | start_y_mm
+  | start_z_mm
+  | end_x_mm
+  | end_y_mm
+  | end_z_mm
+  | travel_angle_deg
+  | work_angle_deg
+  | wrist
+  | length_mm
+  | safe_height_mm
+
+type Value = whole(Int) | thousandths(Int) | text(Text)
+
+fn Field.of(self, stored: Stored) -> Value {
+  seam = stored.draft
+  match self {
+    :id => :whole(stored.id)
+    :fixture => :text(seam.fixture)
+    :process => :text(seam.process)
+    :start_x_mm => :thousandths(seam.start_x_mm.units)
+    :start_y_mm => :thousandths(seam.start_y_mm.units)
+    :start_z_mm => :thousandths(seam.start_z_mm.units)
+    :end_x_mm => :thousandths(seam.end_x_mm.units)
+    :end_y_mm => :thousandths(seam.end_y_mm.units)
+    :end_z_mm => :thousandths(seam.end_z_mm.units)
+    :travel_angle_deg => :thousandths(seam.travel_angle_deg.units)
+    :work_angle_deg => :thousandths(seam.work_angle_deg.units)
+    :wrist => :text(seam.wrist.name)
+    :length_mm => :thousandths(length(seam).units)
+    :safe_height_mm => :thousandths(safe_height(seam).units)
+  }
+}
+
+fn is_less(a: Value, b: Value) -> Bool {
+  match (a, b) {
+    (:whole(x), :whole(y)) | (:thousandths(x), :thousandths(y)) => x < y
+    (:text(x), :text(y)) => x.bytes < y.bytes
+    else => panic("a field has one kind of value")
+  }
+}
+
+fn Value.plain(self) -> Text {
+  match self {
+    :whole(n) => "{n}"
+    :thousandths(n) =>
+      "{if n < 0 { "-" } else { "" }}{n.abs() / 1000}.{(n.abs() % 1000).zero_pad(3)}"
+    :text(text) => text
+  }
+}
+
+// As it's written in a filter, or in JSON.
+fn Value.literal(self) -> Text {
+  if self is :text(text) { "\"{text.replace(`\`, `\\`).replace(`"`, `\"`)}\"" } else { @plain() }
+}
+
+// ## Filters
+
+table Relation | symbol: Str {
+  equal        | "="
+  unequal      | "!="
+  less         | "<"
+  at_most      | "<="
+  greater      | ">"
+  at_least     | ">="
+}
+
+fn Relation.holds(self, a: Value, b: Value) -> Bool {
+  match self {
+    :equal => a == b
+    :unequal => a != b
+    :less => is_less(a, b)
+    :at_most => not is_less(b, a)
+    :greater => is_less(b, a)
+    :at_least => not is_less(a, b)
+  }
+}
+
+type Search = contains | starts_with | like
+
+fn Search.finds(self, text: Str, pattern: Str) -> Bool {
+  (haystack, needle) = (text.lower_ascii(), pattern.lower_ascii())
+  match self {
+    :contains => haystack.contains(needle)
+    :starts_with => haystack.starts_with(needle)
+    :like => is_like(haystack.char_list(), needle.char_list())
+  }
+}
+
+fn is_like(text: [Char], pattern: [Char]) -> Bool {
+  first = pattern.first() else return text.is_empty()
+  if first == '%' {
+    return is_like(text, pattern[1..]) or (not text.is_empty() and is_like(text[1..], pattern))
+  }
+
+  not text.is_empty() and (first == '_' or first == text[0]) and is_like(text[1..], pattern[1..])
+}
+
+const patterns: List<Text> = [
+  "",
+  "f",
+  "F_2",
+  "Mig",
+  "IG",
+  "%",
+  "_",
+  "_ig",
+  "%2",
+  "m%G",
+  "ä",
+  "Ä",
+  `\`,
+  `%\b`,
+  "FLIP",
+]
+
+type Condition =
+  | anything
+  | compare(Field, Relation, Value)
+  | one_of(Field, List<Value>)
+  | search(Field, Search, Text)
+  | opposite(Condition)
+  | both(Condition, Condition)
+  | either(Condition, Condition)
+
+fn Condition.holds(self, seam: Stored) -> Bool {
   match self {
     :anything => true
-    :on_f12 => seam.fixture == "F12"
-    :off_f2 => seam.fixture != "F2"
-    :is_mig => seam.process == "mig"
-    :is_long => seam.end_x_mm >= 40
-    :leans_or_tig => seam.work_angle_deg < 0 or seam.process == "tig"
+    :compare(field, relation, value) => relation.holds(field.of(seam), value)
+    :one_of(field, values) => values.has(field.of(seam))
+    :search(field, search, pattern) => search.finds(field.of(seam).plain(), pattern)
+    :opposite(inner) => not inner.holds(seam)
+    :both(a, b) => a.holds(seam) and b.holds(seam)
+    :either(a, b) => a.holds(seam) or b.holds(seam)
   }
 }
 
-type Field = id | fixture | process | wrist | length_mm | work_angle_deg
-
-fn Field.is_less(self, a: Stored, b: Stored) -> Bool {
+fn Condition.text(self) -> Text {
   match self {
-    :id => a.id < b.id
-    :fixture => a.draft.fixture < b.draft.fixture
-    :process => a.draft.process < b.draft.process
-    :wrist => a.draft.wrist.name < b.draft.wrist.name
-    :length_mm => a.draft.end_x_mm < b.draft.end_x_mm
-    :work_angle_deg => a.draft.work_angle_deg < b.draft.work_angle_deg
+    :anything => "true"
+    :compare(field, relation, value) => "{field.name} {relation.symbol} {value.literal()}"
+    :one_of(field, values) => "{field.name} in ({values.map(value => value.literal()).join(", ")})"
+    :search(field, search, pattern) => "{field.name} {search.name} {Value.text(pattern).literal()}"
+    :opposite(inner) => "not ({inner.text()})"
+    :both(a, b) => "{a.text()} and {b.text()}"
+    :either(a, b) => "({a.text()} or {b.text()})"
   }
 }
+
+// Its values are those of the library's seams, so that some seam is just on each boundary.
+fn any_condition(edit rng: Rng, library: [Stored], depth: Int) -> Condition {
+  field = pick(edit rng, Field.all)
+  values = library.map(seam => field.of(seam))
+  match rng.below(if depth == 0 { 5 } else { 10 }) {
+    0 => :anything
+    1 | 2 => :compare(field, pick(edit rng, Relation.all), pick(edit rng, values))
+    3 => :one_of(field, [pick(edit rng, values), pick(edit rng, values)])
+    4 => :search(
+      pick<Field>(edit rng, [:fixture, :process, :wrist]),
+      pick(edit rng, Search.all),
+      pick(edit rng, patterns),
+    )
+    5 | 6 => :opposite(any_condition(edit rng, library, depth - 1))
+    7 => :both(
+      any_condition(edit rng, library, depth - 1),
+      any_condition(edit rng, library, depth - 1),
+    )
+    else => :either(
+      any_condition(edit rng, library, depth - 1),
+      any_condition(edit rng, library, depth - 1),
+    )
+  }
+}
+
+// ## Selections
 
 data SortKey { field: Field, is_descending: Bool }
-pub type Request { conditions: List<Condition>, keys: List<SortKey> }
+pub type Request { condition: Condition = :anything, keys: List<SortKey> = [] }
 
-pub fn any_request(edit rng: Rng) -> Request {
-  var request = Request { conditions: [], keys: [] }
-  for _ in 0..=rng.below(2) { request.conditions.push(pick(edit rng, Condition.all)) }
+pub fn any_request(edit rng: Rng, library: [Stored]) -> Request {
+  var request = Request { condition: any_condition(edit rng, library, depth: 2) }
   for _ in 0..rng.below(4) {
     request.keys.push(SortKey {
       field: pick(edit rng, Field.all),
@@ -72,7 +270,18 @@ pub fn any_request(edit rng: Rng) -> Request {
   request
 }
 
-pub fn Request.filter(self) -> Text { @conditions.map(condition => condition.text).join(" and ") }
+// Sorts by the field each way, and compares it in each way with its middle value.
+pub fn requests_about(field: Field, library: [Stored]) -> List<Request> {
+  var values = library.map(seam => field.of(seam))
+  values.sort_with((a, b) => is_less(a, b))
+  middle = values[values.size / 2]
+
+  [false, true].map(is_descending => Request { keys: [SortKey { field, is_descending }] })
+    + Relation.all.map(relation => Request { condition: :compare(field, relation, middle) })
+    + [Request { condition: :one_of(field, [values[0], middle]) }]
+}
+
+pub fn Request.filter(self) -> Text { @condition.text() }
 
 pub fn Request.sort(self) -> Text {
   @keys.map(key => "{if key.is_descending { "-" } else { "" }}{key.field.name}").join(",")
@@ -80,28 +289,26 @@ pub fn Request.sort(self) -> Text {
 
 fn Request.goes_before(self, a: Stored, b: Stored) -> Bool {
   for key in @keys {
-    if key.field.is_less(a, b) { return not key.is_descending }
-    if key.field.is_less(b, a) { return key.is_descending }
+    if is_less(key.field.of(a), key.field.of(b)) { return not key.is_descending }
+    if is_less(key.field.of(b), key.field.of(a)) { return key.is_descending }
   }
 
   a.id < b.id
 }
 
+// ## Sequences
+
 // The sequence, in the form that `helpers.outline` gives it.
 pub fn Request.outline(self, library: [Stored]) -> Text {
-  var seams = library.filter(seam => @conditions.all(condition => condition.holds(seam.draft)))
+  var seams = library.filter(seam => @condition.holds(seam))
   seams.sort_with((a, b) => @goes_before(a, b))
-
-  var height = 0
-  for (name, safe_height) in fixtures {
-    if seams.any(seam => seam.draft.fixture == name) { height = max(height, safe_height) }
-  }
+  height = seams.map(seam => safe_height(seam.draft)).max() else return ""
 
   var words = List<Text>()
   for at, seam in seams {
     words.push("{seam.id}")
     if seams.get(at + 1) is some(next) and next.draft.wrist != seam.draft.wrist {
-      words.push("{next.draft.wrist.name}@{height}.000")
+      words.push("{next.draft.wrist.name}@{height}")
     }
   }
 
