@@ -200,6 +200,58 @@ test "a filter picks seams, and a sort orders them with ties by rising id" {
   })
 }
 
+test "only contains, starts_with and like ignore case, and only in ASCII letters" {
+  with_programmer(ann => {
+    for process in ["mig", "MIG", "Pulsed Mig", "m_g 5%", "Ätz", "ätz"] {
+      expect post_seam(ann, Draft { process }).status() == 201
+    }
+
+    for (filter, ids) in [
+      (`process = "mig"`, "1"),
+      (`process in ("MIG", "ätz")`, "2 6"),
+      (`process not in ("MIG", "ätz")`, "1 3 4 5"),
+      (`process contains "mIg"`, "1 2 3"),
+      (`process starts_with "mIg"`, "1 2"),
+      (`process like "mIg"`, "1 2"),
+      (`process like "%M_G"`, "1 2 3"),
+      (`process like "_TZ"`, "5 6"),
+      (`process starts_with "äTZ"`, "6"),
+      (`process contains "Ä"`, "5"),
+      (`process contains "_" or process starts_with "%"`, "4"),
+      (`process not like "m%"`, "3 5 6"),
+      (`not process contains "MIG" and id < 6`, "4 5"),
+      (`id = 1 or id = 2 and id = 3`, "1"),
+    ] {
+      expect outline(make_sequence(ann, filter)) == ids
+    }
+
+    expect outline(make_sequence(ann, "true", "process")) == "2 3 4 1 5 6"
+  })
+}
+
+test "filters and sorts use the rounded length" {
+  with_programmer(ann => {
+    for (draft, length) in [
+      (Draft { end_y_mm: 0.2, end_z_mm: 0.001 }, "40.001"),    // just over 40.0005
+      (Draft { end_y_mm: 0.2 }, "40.000"),                     // just under it
+      (Draft { end_x_mm: 39.999, end_y_mm: 0.25 }, "40.000"),  // 39.9998
+      (Draft { end_x_mm: 39.999, end_y_mm: 0.1 }, "39.999"),
+      (Draft { end_x_mm: 900_000, end_y_mm: 30, end_z_mm: 0.001 }, "900000.001"),
+      (Draft { end_x_mm: 900_000, end_y_mm: 30 }, "900000.000"),
+    ] {
+      expect post_seam(ann, draft).json_at("length_mm") == length
+    }
+
+    expect outline(make_sequence(ann, "length_mm = 40")) == "2 3"
+    expect outline(make_sequence(ann, "length_mm >= 40", "length_mm")) == "2 3 1 6 5"
+    expect outline(make_sequence(ann, "true", "-length_mm")) == "5 6 1 2 3 4"
+
+    // A filter's own number isn't rounded.
+    expect outline(make_sequence(ann, "length_mm < 40.0004")) == "2 3 4"
+    expect outline(make_sequence(ann, "length_mm = 40.0004 or id < 1.4")) == "1"
+  })
+}
+
 test "a filter or a sort that makes no sense is refused" {
   with_programmer(ann => {
     for filter in [
