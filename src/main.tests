@@ -12,7 +12,7 @@ import ./helpers {
   Draft, add_programmer, admin, admin_token, make_sequence, outline, post_seam, post_selection,
   put_fixture, search, selection_body,
 }
-import ./model
+import ./model { sheet_header }
 import ./values { Wrist }
 
 with scenarios
@@ -384,8 +384,6 @@ test "a retry gets the same sequence, even if a reply is lost and a seam is dele
 
 // ## Sheets
 
-const sheet_header: Str = "step,action,wrist,safe_height_mm,seam_id,fixture,process,start_x_mm,start_y_mm,start_z_mm,end_x_mm,end_y_mm,end_z_mm,travel_angle_deg,work_angle_deg,length_mm"
-
 test "a sheet has a row for each step, as the sequence was made" {
   with_programmer(ann => {
     _ = put_fixture(ann, `Träger "7", left`, 650)
@@ -451,8 +449,10 @@ fn fill_library(client: TestClient, edit rng: Rng) -> List<model.Stored> {
 }
 
 fn compare_with_model(client: TestClient, request: model.Request, library: [model.Stored]) {
-  expect outline(make_sequence(client, request.filter(), request.sort()))
-    == request.outline(library)
+  made = make_sequence(client, request.filter(), request.sort())
+  expect made.json_at("steps") == request.steps_json(library)
+  expect client.get("/sequences/{made.int_at("id")}/sheet.csv").bytes()
+    == request.sheet(library).bytes
 }
 
 test "each field filters and sorts as it does in a plain model" {
@@ -468,7 +468,7 @@ test "each field filters and sorts as it does in a plain model" {
   })
 }
 
-test "sequences match a plain model's" (seed: u32) {
+test "sequences and their sheets match a plain model's" (seed: u32) {
   set_time_limit(120s)
   with_programmer(ann => {
     var rng = random.new(seed), library = fill_library(ann, edit rng)

@@ -298,19 +298,64 @@ fn Request.goes_before(self, a: Stored, b: Stored) -> Bool {
 
 // ## Sequences
 
-// The sequence, in the form that `helpers.outline` gives it.
-pub fn Request.outline(self, library: [Stored]) -> Text {
+// A step's action, and its other values by name.
+data Step { action: Text, values: List<(Text, Value)> }
+
+fn weld(seam: Stored) -> Step {
+  fields = Field.all.filter(field => field != :safe_height_mm)
+  Step { action: "weld", values: fields.map(field => (copy field.name, field.of(seam))) }
+}
+
+fn retract(height: Millimeters, wrist: Wrist) -> Step {
+  Step {
+    action: "retract",
+    values: [("safe_height_mm", :thousandths(height.units)), ("wrist", :text(wrist.name))],
+  }
+}
+
+fn Request.steps(self, library: [Stored]) -> List<Step> {
   var seams = library.filter(seam => @condition.holds(seam))
   seams.sort_with((a, b) => @goes_before(a, b))
-  height = seams.map(seam => safe_height(seam.draft)).max() else return ""
+  height = seams.map(seam => safe_height(seam.draft)).max() else return []
 
-  var words = List<Text>()
+  var steps = List<Step>()
   for at, seam in seams {
-    words.push("{seam.id}")
+    steps.push(weld(seam))
     if seams.get(at + 1) is some(next) and next.draft.wrist != seam.draft.wrist {
-      words.push("{next.draft.wrist.name}@{height}")
+      steps.push(retract(height, next.draft.wrist))
     }
   }
 
-  words.join(" ")
+  steps
+}
+
+pub fn Request.steps_json(self, library: [Stored]) -> Text {
+  objects = @steps(library).map(step => {
+    members = step.values.map(((name, value)) => "\"{name}\":{value.literal()}")
+    "\{\"action\":\"{step.action}\",{members.join(",")}}"
+  })
+
+  "[{objects.join(",")}]"
+}
+
+// ## Sheets
+
+pub const sheet_header: Str = "step,action,wrist,safe_height_mm,seam_id,fixture,process,start_x_mm,start_y_mm,start_z_mm,end_x_mm,end_y_mm,end_z_mm,travel_angle_deg,work_angle_deg,length_mm"
+
+fn Step.cell(self, column: Str) -> Text {
+  wanted = if column == "seam_id" { "id" } else { column }
+  (_, value) = @values.first_where(((name, _)) => name == wanted) else return ""
+  text = value.plain()
+  if text.has(',') or text.has('"') { "\"{text.replace(`"`, `""`)}\"" } else { text }
+}
+
+pub fn Request.sheet(self, library: [Stored]) -> Text {
+  columns = sheet_header.split(',').list()
+  var sheet = "{sheet_header}\r\n"
+  for index, step in @steps(library) {
+    cells = columns[2..].map(column => step.cell(column))
+    sheet.add("{index + 1},{step.action},{cells.join(",")}\r\n")
+  }
+
+  sheet
 }
