@@ -1,7 +1,30 @@
-// Clients and requests that the scenes share.
+// Samples, clients and requests that the tests share.
 import json { Json }
+import server/row_ids { Id }
 import server/scenarios { Reply, TestClient, as_user }
+import ./planner { Selected }
+import ./seam { Seam }
 import ./values { Angle, Coordinate, Wrist }
+
+pub fn selected(id: Int, wrist: Wrist, safe_height_mm: Coordinate = 300) -> Selected {
+  seam = Seam {
+    id: Id(id),
+    fixture: "F12",
+    process: "mig",
+    start_x_mm: 0,
+    start_y_mm: 0,
+    start_z_mm: -50,
+    end_x_mm: 40,
+    end_y_mm: 0,
+    end_z_mm: -50,
+    travel_angle_deg: 10,
+    work_angle_deg: 45,
+    wrist,
+    length_mm: 40,
+  }
+
+  Selected { seam, safe_height_mm }
+}
 
 pub const admin_token: Str = "the admin's token for tests"
 

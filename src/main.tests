@@ -2,6 +2,7 @@
 import json
 import keys { FakeKeys }
 import random { Rng }
+import sql
 import tasks
 import server/access_test { Customer }
 import server/db { Schema }
@@ -352,6 +353,23 @@ test "a sequence stays as it was made, and a new one sees the library's changes"
     expect ann.get("/sequences/1").body == made.body
     expect listed_ids(ann.get("/sequences")) == [2, 1]
     expect ann.delete("/sequences/1").status() == 204 and ann.get("/sequences/1").status() == 404
+  })
+}
+
+// Runs a statement on the server's database, as another program might.
+fn tamper(statement: sql.Statement) {
+  with db.Pool = db.new_pool(), db.Db = test_db.of_scene() { _ = db.execute(statement) }
+}
+
+test "no sequence is saved if the database returns a seam twice" {
+  with_programmer(ann => {
+    _ = post_seam(ann)
+    tamper("alter table fixture drop constraint fixture_pkey cascade")
+    expect outline(make_sequence(ann, "true")) == "1"
+
+    tamper("insert into fixture values ('F12', 600)")
+    expect make_sequence(ann, "true").status() == 500
+    expect ann.get("/sequences").int_at("items.size") == 1
   })
 }
 

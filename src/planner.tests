@@ -1,24 +1,4 @@
-import server/row_ids { Id }
-
-fn selected(id: Int, wrist: Wrist, safe_height_mm: Coordinate = 300) -> Selected {
-  seam = Seam {
-    id: Id(id),
-    fixture: "F12",
-    process: "mig",
-    start_x_mm: 0,
-    start_y_mm: 0,
-    start_z_mm: -50,
-    end_x_mm: 40,
-    end_y_mm: 0,
-    end_z_mm: -50,
-    travel_angle_deg: 10,
-    work_angle_deg: 45,
-    wrist,
-    length_mm: 40,
-  }
-
-  Selected { seam, safe_height_mm }
-}
+import ./helpers { selected }
 
 fn outline(seams: [Selected]) -> Text {
   words = plan(seams).map(step => match step {

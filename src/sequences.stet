@@ -11,6 +11,7 @@ import server/row_ids { Id }
 import server/sheets
 import server/verbs { Verbs }
 import ./access { Sequences }
+import ./order
 import ./planner { Selected, Step }
 import ./search
 import ./selections { Selection }
@@ -72,6 +73,12 @@ fn add_sequence(caller: SignedIn<Text>, edit tx: Tx, id: Int) -> Created<Sequenc
 
 // Returns all of the selection's seams, in its order. It fails rather than leave any out.
 fn select_seams(caller: SignedIn<Text>, edit tx: Tx, selection: Selection) -> List<Selected> {
+  claim if succeeds {
+    order.has_each_once(result) and any order.keys_of(sort) returned keys {
+      sort == selection.sort and order.is_in_order(keys, result)
+    }
+  }
+
   query = search.query(caller, selection.filter, selection.sort)
   count = row.required(tx.one<Int>(query.select_count()))
   if count > max_seams {
@@ -82,7 +89,9 @@ fn select_seams(caller: SignedIn<Text>, edit tx: Tx, selection: Selection) -> Li
     )
   }
 
-  tx.all<Selected>(query.select<Selected>())
+  selected = tx.all<Selected>(query.select<Selected>())
+  order.verify(order.keys_of(selection.sort), selected)
+  selected
 }
 
 fn delete_sequence(caller: SignedIn<Text>, edit tx: Tx, id: Int) {
