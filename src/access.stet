@@ -107,6 +107,11 @@ pub Sequences is row_ids.Table {
   fn column() -> row_ids.Column { Sequences.whole().ids_in("id") }
 }
 
-pub fn own_sequences(caller: SignedIn<Text>) -> sql.Writable<Sequences> {
+pub fn own_sequences(caller: SignedIn<Text>) -> sql.Rows<Sequences> {
+  Sequences.readable(caller.owner())
+}
+
+// main.stet says which functions may call this.
+pub fn own_sequences_to_write(caller: SignedIn<Text>) -> sql.Writable<Sequences> {
   Sequences.writable(caller.owner())
 }

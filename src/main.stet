@@ -13,9 +13,21 @@ import ./access { Role }
 import ./accounts
 import ./database
 import ./fixtures
+import ./planner
 import ./seams
 import ./selections
 import ./sequences
+
+// Whichever route saves a sequence, its steps are the planner's, for the seams that its selection
+// picked in that same transaction.
+claim before sequences.save(_, _, selection, steps) inside db.change {
+  any sequences.select_seams(_, _, asked) returned selected {
+    asked == selection
+      and any planner.plan(given) returned planned { given == selected and planned == steps }
+  }
+}
+
+claim never uses access.own_sequences_to_write except [sequences.save, sequences.delete_sequence]
 
 fn add_routes(edit router: http.Router<Text>) {
   accounts.add_routes(edit router)

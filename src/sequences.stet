@@ -4,6 +4,7 @@ import error
 import json { Json }
 import sql { Row }
 import server/db { Page, Tx }
+import server/db_query
 import server/http { Created, SignedIn }
 import server/owned
 import server/row
@@ -34,6 +35,9 @@ pub fn add_routes(edit router: http.Router<Text>) {
 type Steps = distinct List<Step>
 Steps is Json { is_saved = true }
 
+// Steps read back from their JSON just as they were.
+claim every steps: Steps { json.try_decode<Steps>(json.encode(steps)) == steps }
+
 data Sequence is Json, Row {
   id: Id<Sequences>,
   name: Text,
@@ -62,17 +66,46 @@ fn download_sheet(caller: SignedIn<Text>, id: Int) -> http.Response {
 
 // This is one transaction, so it sees the selection, the seams and the fixtures at one moment.
 fn add_sequence(caller: SignedIn<Text>, edit tx: Tx, id: Int) -> Created<Sequence> {
+  // The selection is used as it was saved.
+  claim before save(_, _, selection, _) {
+    any Tx.find<Selection>(_, _, _) returned found { found == selection }
+  }
+
   selection = error.found(tx.find<Selection>(access.own_selections(caller), id))
-  steps = json.AsText(Steps(planner.plan(select_seams(caller, edit tx, selection))))
-  Created(row.required(tx.execute_one<Sequence>("""
-    insert into {access.own_sequences(caller)} (name, filter, sort, steps)
-    values ({selection.name}, {selection.filter}, {selection.sort}, {steps})
+  steps = planner.plan(select_seams(caller, edit tx, selection))
+  Created(save(caller, edit tx, selection, steps))
+}
+
+// The rule in main.stet says what this may be given, so keep it to the one statement.
+fn save(
+  caller: SignedIn<Text>,
+  edit tx: Tx,
+  selection: Selection,
+  take steps: List<Step>,
+) -> Sequence {
+  row.required(tx.execute_one<Sequence>("""
+    insert into {access.own_sequences_to_write(caller)} (name, filter, sort, steps)
+    values ({selection.name}, {selection.filter}, {selection.sort}, {json.AsText(Steps(steps))})
     returning *
-    """)))
+    """))
 }
 
 // Returns all of the selection's seams, in its order. It fails rather than leave any out.
 fn select_seams(caller: SignedIn<Text>, edit tx: Tx, selection: Selection) -> List<Selected> {
+  // These are all of the rows that the selection's own query returned, and no others.
+  claim if succeeds {
+    any search.query(_, filter, sort) returned query {
+      filter == selection.filter
+        and sort == selection.sort
+        and any db_query.Query.select<Selected>(asked) returned statement {
+          identical(asked, query)
+            and any Tx.all<Selected>(_, sent) returned rows {
+              identical(sent, statement) and rows == result
+            }
+        }
+    }
+  }
+
   claim if succeeds {
     order.has_each_once(result) and any order.keys_of(sort) returned keys {
       sort == selection.sort and order.is_in_order(keys, result)
@@ -95,5 +128,5 @@ fn select_seams(caller: SignedIn<Text>, edit tx: Tx, selection: Selection) -> Li
 }
 
 fn delete_sequence(caller: SignedIn<Text>, edit tx: Tx, id: Int) {
-  tx.must_change("delete from {access.own_sequences(caller)} where id = {id}")
+  tx.must_change("delete from {access.own_sequences_to_write(caller)} where id = {id}")
 }
