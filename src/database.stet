@@ -91,5 +91,6 @@ pub Migrations is db.Schema {
         create index weld_sequence_by_owner on weld_sequence (owner_id, id)
         """,
     ),
+    db_rules.on_update("sequence_is_final", "weld_sequence", "false"),
   ]
 }

@@ -1,4 +1,5 @@
 // These tests run the real server beside an empty database, on a simulated network and clock.
+import error
 import json
 import keys { FakeKeys }
 import random { Rng }
@@ -359,6 +360,15 @@ test "a sequence stays as it was made, and a new one sees the library's changes"
 // Runs a statement on the server's database, as another program might.
 fn tamper(statement: sql.Statement) {
   with db.Pool = db.new_pool(), db.Db = test_db.of_scene() { _ = db.execute(statement) }
+}
+
+test "the database refuses to change a sequence" {
+  with_programmer(ann => {
+    _ = post_seam(ann)
+    made = make_sequence(ann, "true")
+    expect tamper("update weld_sequence set steps = '[]'") fails error.Error { status: 500, .. }
+    expect ann.get("/sequences/{made.int_at("id")}").body == made.body
+  })
 }
 
 test "no sequence is saved if the database returns a seam twice" {
