@@ -74,9 +74,16 @@ pub fn post_selection(client: TestClient, filter: Str, sort: Str = "") -> Reply 
   client.post("/selections", selection_body(filter, sort))
 }
 
+pub fn selection_path(selection: Reply) -> Text { "/selections/{selection.int_at("id")}" }
+pub fn sequence_path(sequence: Reply) -> Text { "/sequences/{sequence.int_at("id")}" }
+
+pub fn post_sequence(client: TestClient, selection: Reply) -> Reply {
+  client.post("{selection_path(selection)}/sequences", "")
+}
+
 // Saves a selection, and asks for its sequence.
 pub fn make_sequence(client: TestClient, filter: Str, sort: Str = "") -> Reply {
-  client.post("/selections/{post_selection(client, filter, sort).int_at("id")}/sequences", "")
+  post_sequence(client, post_selection(client, filter, sort))
 }
 
 // A sequence's steps in short, such as "3 flip@500.000 1", where the second is a retract.

@@ -12,7 +12,7 @@ import server/scenarios { Reply, TestClient, anonymous, kill, start }
 import server/test_db
 import ./helpers {
   Draft, add_programmer, admin, admin_token, make_sequence, outline, post_seam, post_selection,
-  put_fixture, search, selection_body,
+  post_sequence, put_fixture, search, selection_body, selection_path, sequence_path,
 }
 import ./model { sheet_header }
 import ./values { Wrist }
@@ -278,13 +278,14 @@ test "a selection is saved as it was written, replaced and deleted" {
   with_programmer(ann => {
     added = post_selection(ann, "length_mm  >=  40", "-length_mm")
     expect added.status() == 201
-    expect added.body
-      == `{"id":1,"name":"Left side","filter":"length_mm  >=  40","sort":"-length_mm"}`
+    (id, path) = (added.int_at("id"), selection_path(added))
+    fields = `"name":"Left side","filter":"length_mm  >=  40","sort":"-length_mm"`
+    expect added.body == "\{\"id\":{id},{fields}}"
     expect ann.get("/selections").json_at("items.0") == added.body
 
-    expect ann.put("/selections/1", `{"name":"All","filter":"true"}`).status() == 200
-    expect ann.get("/selections/1").body == `{"id":1,"name":"All","filter":"true","sort":""}`
-    expect ann.delete("/selections/1").status() == 204 and ann.get("/selections/1").status() == 404
+    expect ann.put(path, `{"name":"All","filter":"true"}`).status() == 200
+    expect ann.get(path).body == "\{\"id\":{id}," + `"name":"All","filter":"true","sort":""}`
+    expect ann.delete(path).status() == 204 and ann.get(path).status() == 404
   })
 }
 
@@ -299,7 +300,7 @@ test "an invalid selection isn't saved" {
       ("true", "colour"),
     ] {
       expect post_selection(ann, filter, sort).status() == 400
-      expect ann.put("/selections/1", selection_body(filter, sort)).status() == 400
+      expect ann.put(selection_path(saved), selection_body(filter, sort)).status() == 400
     }
 
     expect ann.get("/selections").json_at("items") == "[{saved.body}]"
@@ -311,12 +312,12 @@ test "a selection is only its owner's" {
     saved = post_selection(ann, "true")
     for other in [add_programmer("bo"), admin()] {
       expect other.get("/selections").int_at("items.size") == 0
-      expect other.get("/selections/1").status() == 404
-      expect other.put("/selections/1", selection_body("false")).status() == 404
-      expect other.delete("/selections/1").status() == 404
+      expect other.get(selection_path(saved)).status() == 404
+      expect other.put(selection_path(saved), selection_body("false")).status() == 404
+      expect other.delete(selection_path(saved)).status() == 404
     }
 
-    expect ann.get("/selections/1").body == saved.body
+    expect ann.get(selection_path(saved)).body == saved.body
   })
 }
 
@@ -342,18 +343,21 @@ test "a sequence has the selected seams in order, with a retract at each wrist f
 test "a sequence stays as it was made, and a new one sees the library's changes" {
   with_programmer(ann => {
     add_five_seams(ann)
-    made = make_sequence(ann, `fixture = "F12"`)
+    selection = post_selection(ann, `fixture = "F12"`)
+    made = post_sequence(ann, selection)
     expect ann.delete("/seams/2").status() == 204
     expect ann.put("/seams/3", json.encode(Draft {})).status() == 200
     expect put_fixture(ann, "F12", 600).status() == 200
-    expect outline(ann.post("/selections/1/sequences", "")) == "1 3 flip@600.000 5"
-    expect ann.delete("/selections/1").status() == 204
+    remade = post_sequence(ann, selection)
+    expect outline(remade) == "1 3 flip@600.000 5"
+    expect ann.delete(selection_path(selection)).status() == 204
 
     kill()
     start([])
-    expect ann.get("/sequences/1").body == made.body
-    expect listed_ids(ann.get("/sequences")) == [2, 1]
-    expect ann.delete("/sequences/1").status() == 204 and ann.get("/sequences/1").status() == 404
+    expect ann.get(sequence_path(made)).body == made.body
+    expect listed_ids(ann.get("/sequences")) == [remade.int_at("id"), made.int_at("id")]
+    expect ann.delete(sequence_path(made)).status() == 204
+      and ann.get(sequence_path(made)).status() == 404
   })
 }
 
@@ -367,7 +371,7 @@ test "the database refuses to change a sequence" {
     _ = post_seam(ann)
     made = make_sequence(ann, "true")
     expect tamper("update weld_sequence set steps = '[]'") fails error.Error { status: 500, .. }
-    expect ann.get("/sequences/{made.int_at("id")}").body == made.body
+    expect ann.get(sequence_path(made)).body == made.body
   })
 }
 
@@ -387,10 +391,10 @@ test "a sequence that's made while a seam moves has that seam once, as it was or
   with_programmer(ann => {
     add_five_seams(ann)
     bo = add_programmer("bo")
-    _ = post_selection(ann, "id in (1, 2)", "length_mm")
+    selection = post_selection(ann, "id in (1, 2)", "length_mm")
     moved = json.encode(Draft { fixture: "a1", end_x_mm: 1, wrist: :flip })
     replies = tasks.map_index(2, i => {
-      if i == 0 { ann.post("/selections/1/sequences", "") } else { bo.put("/seams/1", moved) }
+      if i == 0 { post_sequence(ann, selection) } else { bo.put("/seams/1", moved) }
     })
 
     expect replies[1].status() == 200
@@ -400,12 +404,13 @@ test "a sequence that's made while a seam moves has that seam once, as it was or
 
 test "a retry gets the same sequence, even if a reply is lost and a seam is deleted" {
   with_programmer(ann => {
-    _ = (post_seam(ann), post_selection(ann, "true"))
+    _ = post_seam(ann)
+    selection = post_selection(ann, "true")
     retrying = ann.with_header("idempotency-key", "k")
-    _ = simulate(only: [:lost_reply], () => retrying.post("/selections/1/sequences", ""))
-    made = retrying.post("/selections/1/sequences", "")
+    _ = simulate(only: [:lost_reply], () => post_sequence(retrying, selection))
+    made = post_sequence(retrying, selection)
     expect outline(made) == "1" and ann.delete("/seams/1").status() == 204
-    expect retrying.post("/selections/1/sequences", "").body == made.body
+    expect post_sequence(retrying, selection).body == made.body
     expect ann.get("/sequences").int_at("items.size") == 1
   })
 }
@@ -430,12 +435,12 @@ test "a sheet has a row for each step, as the sequence was made" {
       wrist: :flip,
     })
 
-    _ = make_sequence(ann, "true", "length_mm")
+    made = make_sequence(ann, "true", "length_mm")
     expect ann.delete("/seams/1").status() == 204
 
-    sheet = ann.get("/sequences/1/sheet.csv")
+    sheet = ann.get("{sequence_path(made)}/sheet.csv")
     expect sheet.header("content-type") == "text/csv; charset=utf-8"
-    expect sheet.header("content-disposition").contains("sequence-1.csv")
+    expect sheet.header("content-disposition").contains("sequence-{made.int_at("id")}.csv")
     rows: List<Str> = [
       sheet_header,
       `1,weld,flip,,2,"Träger ""7"", left",tig,-1.500,2.000,3.000,4.000,5.000,6.000,-7.000,8.125,6.946`,
@@ -448,8 +453,8 @@ test "a sheet has a row for each step, as the sequence was made" {
 
 test "the sheet of an empty sequence has just its header" {
   with_programmer(ann => {
-    _ = make_sequence(ann, "true")
-    expect ann.get("/sequences/1/sheet.csv").body == "{sheet_header}\r\n"
+    made = make_sequence(ann, "true")
+    expect ann.get("{sequence_path(made)}/sheet.csv").body == "{sheet_header}\r\n"
     expect ann.get("/sequences/2/sheet.csv").status() == 404
   })
 }
@@ -479,8 +484,7 @@ fn fill_library(client: TestClient, edit rng: Rng) -> List<model.Stored> {
 fn compare_with_model(client: TestClient, request: model.Request, library: [model.Stored]) {
   made = make_sequence(client, request.filter(), request.sort())
   expect made.json_at("steps") == request.steps_json(library)
-  expect client.get("/sequences/{made.int_at("id")}/sheet.csv").bytes()
-    == request.sheet(library).bytes
+  expect client.get("{sequence_path(made)}/sheet.csv").bytes() == request.sheet(library).bytes
 }
 
 test "each field filters and sorts as it does in a plain model" {
