@@ -20,7 +20,8 @@
 4. A retract never leaves the torch down among the parts: it's at or above the safe height of every
    fixture in the sequence, and so above every seam.
 5. The sheet has the sequence's steps, in order, as they were when the sequence was made.
-6. Nobody sees or changes another programmer's selections or sequences.
+6. Nobody sees or changes another programmer's selections or sequences, or can tell how many
+   they have.
 
 ## Other rules
 - Ties go by rising seam id even if the sort is descending, unless the sort itself has `-id`.
@@ -44,3 +45,5 @@
 - Any programmer may change any fixture or seam, and the last write wins.
 - Deleting a selection, a seam or a fixture leaves the sequences that were made from it.
 - An admin can't see other people's selections or sequences, but can issue a token for any account.
+- The ids of selections and sequences are random numbers of up to 15 digits, though any from before
+  that rule keep their small ones. Selections are listed oldest first.

@@ -34,10 +34,11 @@ more). It creates its own tables. It listens on 127.0.0.1:8080 unless `HOST` or 
       "start_x_mm": 0, "start_y_mm": 80, "start_z_mm": 20, "end_x_mm": 120, "end_y_mm": 80, "end_z_mm": 20,
       "travel_angle_deg": 10, "work_angle_deg": -45}'
 
-    api /selections --json '{"name": "Long MIG seams", "sort": "-length_mm",
-      "filter": "fixture = \"F12\" and process = \"mig\" and length_mm >= 40"}'
-    api /selections/1/sequences -X POST
-    api /sequences/1/sheet.csv
+    id_of() { cut -d , -f 1 | cut -d : -f 2; }
+    selection=$(api /selections --json '{"name": "Long MIG seams", "sort": "-length_mm",
+      "filter": "fixture = \"F12\" and process = \"mig\" and length_mm >= 40"}' | id_of)
+    sequence=$(api /selections/$selection/sequences -X POST | id_of)
+    api /sequences/$sequence/sheet.csv
 
 The sheet has a row for each step. A retract's row says how high the torch rises, and which
 configuration the wrist turns to there.

@@ -92,5 +92,30 @@ pub Migrations is db.Schema {
         """,
     ),
     db_rules.on_update("sequence_is_final", "weld_sequence", "false"),
+    // A counter's gaps would tell a programmer how many of these rows the others have made. The
+    // last 48 bits of a UUID are random, and have few enough digits for any reader of JSON.
+    db.step(
+      "random_selection_ids",
+      """
+        alter table selection
+          alter id set default ('x' || right(gen_random_uuid()::text, 12))::bit(48)::bigint,
+          add created_at timestamptz not null default now()
+        """,
+    ),
+    db.step(
+      "random_sequence_ids",
+      """
+        alter table weld_sequence
+          alter id set default ('x' || right(gen_random_uuid()::text, 12))::bit(48)::bigint
+        """,
+    ),
+    db.step(
+      "index_selection_by_age",
+      "create index concurrently if not exists selection_by_age on selection (owner_id, created_at, id)",
+    ),
+    db.step(
+      "index_sequence_by_age",
+      "create index concurrently if not exists weld_sequence_by_age on weld_sequence (owner_id, created_at, id)",
+    ),
   ]
 }

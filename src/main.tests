@@ -10,6 +10,7 @@ import server/db { Schema }
 import server/request_search
 import server/scenarios { Reply, TestClient, anonymous, kill, start }
 import server/test_db
+import server/two_worlds
 import ./helpers {
   Draft, add_programmer, admin, admin_token, make_sequence, outline, post_seam, post_selection,
   post_sequence, put_fixture, search, selection_body, selection_path, sequence_path,
@@ -307,6 +308,32 @@ test "an invalid selection isn't saved" {
   })
 }
 
+test "selections are listed oldest first and sequences newest first, with those from before ids were random" {
+  old_rows: [Sql] = [
+    """
+      insert into selection (owner_id, name, filter, sort)
+      values (1, 'First', 'true', ''), (1, 'Second', 'true', '');
+      insert into weld_sequence (owner_id, name, filter, sort, steps)
+      values (1, 'First', 'true', '', '[]')
+      """,
+  ]
+
+  test_db.run(main, database.Migrations.steps[..8], inserts: old_rows, () => {
+    var selections: List<Int> = [1, 2], sequences: List<Int> = [1]
+    for _ in 0..6 {
+      selection = post_selection(admin(), "true")
+      selections.push(selection.int_at("id"))
+      sequences.insert(0, post_sequence(admin(), selection).int_at("id"))
+    }
+
+    for (list, ids) in [("/selections", selections), ("/sequences", sequences)] {
+      first = admin().get("{list}?limit=3")
+      rest = admin().get("{list}?after={first.text_at("next")}")
+      expect listed_ids(first) + listed_ids(rest) == ids
+    }
+  })
+}
+
 test "a selection is only its owner's" {
   with_programmer(ann => {
     saved = post_selection(ann, "true")
@@ -536,6 +563,40 @@ fn set_up_programmer(name: Str) -> Customer {
 test "each route keeps programmers' selections and sequences apart" {
   set_time_limit(5m)
   access_test.run(with_server, set_up_programmer, [:shared("/fixtures/*"), :shared("/seams/*")])
+}
+
+test "no reply to anyone else depends on a programmer's selections and sequences" {
+  set_time_limit(5m)
+  two_worlds.run(with_server, worlds => {
+    (ann, bo) = (add_programmer("ann"), add_programmer("bo"))
+    for fixture in ["F12", "spare"] { _ = put_fixture(ann, fixture) }
+    _ = post_seam(ann)
+    spare_seam = post_seam(ann, Draft { fixture: "spare", wrist: :flip }).int_at("id")
+    _ = make_sequence(bo, "true")
+
+    outsiders = [bo, admin(), anonymous()]
+    selection = worlds.secretly(owner: ann, outsiders, () => {
+      post_selection(ann.with_header("idempotency-key", "k"), `fixture = "spare"`)
+    })
+
+    sequence = worlds.secretly(owner: ann, outsiders, () => post_sequence(ann, selection))
+    for outsider in outsiders {
+      // The same name and the same key as hers.
+      _ = post_selection(outsider.with_header("idempotency-key", "k"), `fixture = "spare"`)
+      _ = post_sequence(outsider, selection)
+      _ = outsider.put(selection_path(selection), selection_body("true"))
+      _ = outsider.get("{sequence_path(sequence)}/sheet.csv")
+      _ = outsider.delete(selection_path(selection))
+      _ = outsider.delete(sequence_path(sequence))
+    }
+
+    // What her sequence welds can be deleted, as if she had none.
+    _ = (bo.delete("/seams/{spare_seam}"), bo.delete("/fixtures/spare"))
+    for outsider in outsiders { _ = outsider.delete("/fixtures/F12") }
+
+    _ = make_sequence(bo, "true")
+    worlds.also_get(["/selections?limit=1", "/sequences?limit=1"])
+  })
 }
 
 test "no request breaks a rule or gets a 500" (seed: request_search.Seed) {

@@ -21,10 +21,20 @@ pub fn add_routes(edit router: http.Router<Text>) {
   router.change("DELETE /selections/:id", delete_selection)
 }
 
-pub data Selection is Json, Row { id: Id<Selections>, name: Name, filter: Text, sort: Text }
+pub data Selection is Row {
+  id: Id<Selections>,
+  name: Name,
+  filter: Text,
+  sort: Text,
+  created_at: Moment = Moment.epoch(),
+}
+
+// The time only orders the list. Selections from before it was kept all have the same one.
+pub Selection is Json { skip created_at }
+pub Selection is row_ids.Searchable { skip created_at }
 
 fn list_selections(caller: SignedIn<Text>, paging: owned.Wanted<100>) -> Page<Selection> {
-  db.page<Selection>(access.own_selections(caller), "id", paging.page())
+  db.page<Selection>(access.own_selections(caller), "created_at, id", paging.page())
 }
 
 fn show_selection(caller: SignedIn<Text>, id: Int) -> Selection {

@@ -53,7 +53,7 @@ Sequence is row_ids.Searchable { skip steps }
 data Summary is Json, Row { id: Int, name: Text, filter: Text, sort: Text, created_at: Moment }
 
 fn list_sequences(caller: SignedIn<Text>, paging: owned.Wanted<100>) -> Page<Summary> {
-  db.page<Summary>(access.own_sequences(caller), "id desc", paging.page())
+  db.page<Summary>(access.own_sequences(caller), "created_at desc, id desc", paging.page())
 }
 
 fn show_sequence(caller: SignedIn<Text>, id: Int) -> Sequence {
