@@ -9,6 +9,8 @@ import system
 import server/config
 import server/db { Db }
 import server/http
+import server/owned
+import server/tables
 import ./access { Role }
 import ./accounts
 import ./database
@@ -28,6 +30,24 @@ claim before sequences.save(_, _, selection, steps) inside db.change {
 }
 
 claim never uses access.own_sequences_to_write except [sequences.save, sequences.delete_sequence]
+
+// Every route that reaches selections or sequences asks for the rows of its own caller.
+claim before tables.OfMember.writable(member, _) inside http.run_route {
+  any http.SignedIn.owner(_) returned owner { identical(owner, member) }
+}
+
+claim before tables.OfMember.readable(member, _) inside http.run_route {
+  any http.SignedIn.owner(_) returned owner { identical(owner, member) }
+}
+
+// These are the other ways to reach a table's rows, apart from the opt-outs that package.stet rules
+// out. None is used for selections or sequences, so an admin can't reach those either.
+claim never uses tables.Shared.rows except [access.fixtures, access.seams]
+claim never uses owned.Whole.for_staff except [access.accounts]
+claim never uses owned.Whole.find_by_token except [access.sign_in]
+claim never uses owned.Whole.due_when
+claim never uses tables.OfMember.as_parents
+claim never uses tables.OfMember.readable_of_members
 
 fn add_routes(edit router: http.Router<Text>) {
   accounts.add_routes(edit router)
