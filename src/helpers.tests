@@ -28,7 +28,7 @@ pub fn selected(id: Int, wrist: Wrist, safe_height_mm: Coordinate = 300) -> Sele
 
 pub const admin_token: Str = "the admin's token for tests"
 
-fn with_token(name: Str, token: Str) -> TestClient {
+pub fn with_token(name: Str, token: Str) -> TestClient {
   as_user(name).with_header("authorization", "Bearer {token}")
 }
 

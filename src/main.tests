@@ -13,7 +13,7 @@ import server/test_db
 import server/two_worlds
 import ./helpers {
   Draft, add_programmer, admin, admin_token, make_sequence, outline, post_seam, post_selection,
-  post_sequence, put_fixture, search, selection_body, selection_path, sequence_path,
+  post_sequence, put_fixture, search, selection_body, selection_path, sequence_path, with_token,
 }
 import ./model { sheet_header }
 import ./values { Wrist }
@@ -46,6 +46,14 @@ test "only an admin hands out tokens, and a new token ends the last one" {
     expect admin().post("/accounts/3/token", "").status() == 404
     expect admin().post("/accounts/2/token", "").status() == 201
     expect put_fixture(ann, "F12").status() == 401
+  })
+}
+
+test "an account that's added as an admin can add others" {
+  with_server(() => {
+    id = admin().post("/accounts", `{"name":"eve","role":"admin"}`).int_at("id")
+    eve = with_token("eve", admin().post("/accounts/{id}/token", "").text_at("token"))
+    expect eve.post("/accounts", `{"name":"ann"}`).status() == 201
   })
 }
 
@@ -122,6 +130,26 @@ test "a seam that's malformed, or on no fixture, is refused" {
     expect post_seam(ann).status() == 201
     expect ann.put("/seams/1", good.replace("F12", "F13")).text_at("field") == "fixture"
     expect ann.delete("/fixtures/F12").status() == 409
+  })
+}
+
+test "positions and angles are accepted up to their limits, and no further" {
+  with_programmer(ann => {
+    for (field, value, limit) in [
+      ("start_x_mm", "0.000", "1000000"),
+      ("start_y_mm", "0.000", "-1000000"),
+      ("start_z_mm", "0.000", "-1000000"),
+      ("end_x_mm", "40.000", "-1000000"),
+      ("end_y_mm", "0.000", "1000000"),
+      ("end_z_mm", "0.000", "-1000000"),
+      ("travel_angle_deg", "10.000", "360"),
+      ("work_angle_deg", "45.000", "-360"),
+    ] {
+      for (number, status) in [("{limit}.000", 201), ("{limit}.001", 400)] {
+        body = json.encode(Draft {}).replace("{field}\":{value}", "{field}\":{number}")
+        expect ann.post("/seams", body).status() == status
+      }
+    }
   })
 }
 
@@ -299,11 +327,14 @@ test "an invalid selection isn't saved" {
       ("fixture > 1", ""),
       ("fixture = \"\u{0}\"", ""),
       ("true", "colour"),
+      ("id = 1 or ".repeat(500) + "id = 1", ""),
+      ("true", "id,".repeat(500) + "id"),
     ] {
       expect post_selection(ann, filter, sort).status() == 400
       expect ann.put(selection_path(saved), selection_body(filter, sort)).status() == 400
     }
 
+    expect post_selection(ann, "true" + " ".repeat(65_536)).status() == 413
     expect ann.get("/selections").json_at("items") == "[{saved.body}]"
   })
 }
@@ -363,6 +394,7 @@ test "a sequence has the selected seams in order, with a retract at each wrist f
     expect outline(make_sequence(ann, "true", "wrist")) == "3 5 no_flip@800.000 1 2 4"
     expect outline(make_sequence(ann, "id = 3")) == "3"
     expect make_sequence(ann, "false").json_at("steps") == "[]"
+    expect make_sequence(ann, `wrist = "flop"`).json_at("steps") == "[]"
     expect ann.post("/selections/99/sequences", "").status() == 404
   })
 }
@@ -378,6 +410,9 @@ test "a sequence stays as it was made, and a new one sees the library's changes"
     remade = post_sequence(ann, selection)
     expect outline(remade) == "1 3 flip@600.000 5"
     expect ann.delete(selection_path(selection)).status() == 204
+    for path in ["/seams/1", "/seams/3", "/seams/5", "/fixtures/F12"] {
+      expect ann.delete(path).status() == 204
+    }
 
     kill()
     start([])
@@ -411,6 +446,21 @@ test "no sequence is saved if the database returns a seam twice" {
     tamper("insert into fixture values ('F12', 600)")
     expect make_sequence(ann, "true").status() == 500
     expect ann.get("/sequences").int_at("items.size") == 1
+  })
+}
+
+test "no sequence is saved if a seam has somehow reached its fixture's safe height" {
+  with_programmer(ann => {
+    _ = post_seam(ann)
+    tamper("alter table seam disable trigger user")
+    if each(false, true) {
+      tamper("update seam set start_z_mm = 500")
+    } else {
+      tamper("update seam set end_z_mm = 500")
+    }
+
+    expect make_sequence(ann, "true").status() == 500
+    expect ann.get("/sequences").int_at("items.size") == 0
   })
 }
 

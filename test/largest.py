@@ -15,8 +15,10 @@ LONGEST_NAME = "\U00020000" * 100  # Each of these letters takes four bytes.
 connection = http.client.HTTPConnection("127.0.0.1", int(os.environ["PORT"]), timeout=60)
 
 
-def call(method, path, body=None, status=200):
+def call(method, path, body=None, status=200, key=None):
     headers = {"authorization": f"Bearer {TOKEN}", "content-type": "application/json"}
+    if key:
+        headers["idempotency-key"] = key
     began = time.monotonic()
     connection.request(method, path, body and json.dumps(body), headers)
     reply = connection.getresponse()
@@ -57,6 +59,10 @@ def fill_library():
     return [json.loads(call("POST", "/seams", each, 201))["id"] for each in seams]
 
 
+def as_cell(value):
+    return f"{value:.3f}" if isinstance(value, float) else str(value)
+
+
 def check_largest_sequence(ids):
     assert make_sequence("true", status=422)["code"] == "too_many_seams"
 
@@ -67,17 +73,33 @@ def check_largest_sequence(ids):
     assert json.loads(call("GET", f"/sequences/{made['id']}")) == made
 
     rows = csv.DictReader(io.StringIO(call("GET", f"/sequences/{made['id']}/sheet.csv")))
-    assert [(row["action"], row["seam_id"], row["wrist"]) for row in rows] == [
-        (step["action"], str(step.get("id", "")), step["wrist"]) for step in steps
-    ]
+    for number, (row, step) in enumerate(zip(rows, steps, strict=True), 1):
+        cells = {"seam_id" if name == "id" else name: as_cell(value) for name, value in step.items()}
+        assert {name: cell for name, cell in row.items() if cell} == {"step": str(number), **cells}
+
+
+def check_retry_of_large_sequence(ids):
+    def count_sequences():
+        return len(json.loads(call("GET", "/sequences"))["items"])
+
+    selection = {"name": "Retried", "filter": f"id < {ids[2000]}"}
+    path = f"/selections/{json.loads(call('POST', '/selections', selection, 201))['id']}/sequences"
+    before = count_sequences()
+    call("POST", path, status=201, key="k")
+    assert json.loads(call("POST", path, status=409, key="k"))["code"] == "already_done"
+    assert count_sequences() == before + 1
 
 
 def check_largest_selections(ids):
-    def welded(filter):
-        return [step["id"] for step in make_sequence(filter)["steps"] if step["action"] == "weld"]
+    def welded(filter, sort=""):
+        steps = make_sequence(filter, sort)["steps"]
+        return [step["id"] for step in steps if step["action"] == "weld"]
 
     assert welded(f"id in ({','.join(map(str, ids[1:]))})") == ids[1:]
     assert welded(" or ".join(f"id = {id}" for id in ids[:499])) == ids[:499]
+
+    # Every seam ties on each of these keys, so checking their order takes as long as it can.
+    assert welded(f"id > {ids[0]}", ",".join(["fixture", "-process"] * 249)) == ids[1:]
 
 
 server = subprocess.Popen(
@@ -88,6 +110,7 @@ try:
     ids = fill_library()
     check_largest_sequence(ids)
     check_largest_selections(ids)
+    check_retry_of_large_sequence(ids)
 finally:
     server.terminate()
     server.wait()
