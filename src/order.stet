@@ -22,12 +22,17 @@ pub type Field =
 
 pub data Key { field: Field, is_descending: Bool }
 
-// Reads a sort order that `search.query` has accepted.
+// Reads a sort order that `search.query` has accepted. A field's later keys could never break a
+// tie, so they're left out, and hundreds of them don't slow the check.
 pub fn keys_of(sort: Str) -> List<Key> {
-  filters.parse_sort(sort).map(key => Key {
-    field: Field.from_name(key.path.join(".")) else panic("each column of a search is a Field"),
-    is_descending: key.descending,
-  })
+  var keys = List<Key>()
+  for written in filters.parse_sort(sort) {
+    field = Field.from_name(written.path.join(".")) else panic("each column of a search is a Field")
+    if keys.any(key => key.field == field) { continue }
+    keys.push(Key { field, is_descending: written.descending })
+  }
+
+  keys
 }
 
 // Whether `a` has less of this field than `b`. Text goes by its bytes.

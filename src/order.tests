@@ -1,5 +1,8 @@
 import ./helpers { selected }
 
+expect keys_of("-wrist,id,wrist")
+  == [Key { field: :wrist, is_descending: true }, Key { field: :id, is_descending: false }]
+
 test "ties go by rising id, whichever way the sort runs" {
   keys = keys_of(each("", "wrist", "-wrist", "-length_mm,fixture"))
   expect verify(keys, [selected(1, :flip), selected(2, :flip)]) succeeds

@@ -98,7 +98,7 @@ def check_largest_selections(ids):
     assert welded(f"id in ({','.join(map(str, ids[1:]))})") == ids[1:]
     assert welded(" or ".join(f"id = {id}" for id in ids[:499])) == ids[:499]
 
-    # Every seam ties on each of these keys, so checking their order takes as long as it can.
+    # Every seam ties on each of these keys, so none of them ends a comparison early.
     assert welded(f"id > {ids[0]}", ",".join(["fixture", "-process"] * 249)) == ids[1:]
 
 
