@@ -69,7 +69,6 @@ spec fn is_row_for(row: [List<u8>], number: Int, step: Step) -> Bool {
 fn cell(column: Column, number: Int, step: Step) -> Text {
   claim is_right_cell(result, column, number, step)
 
-  proof int_reads_back(number, 0)
   match step {
     :retract(retract) => match column {
       :step => "{number}"
@@ -106,8 +105,8 @@ fn write(rows: [List<Text>]) -> csv.Writer {
 
   var sheet = csv.Writer.for_programs(',')
   for at, row in rows {
+    // What's been written so far reads back as the rows so far.
     invariant csv.is_written_table(sheet.pending_text(), rows[..at], ',', false)
-    invariant not sheet.escapes_formulas() and sheet.separator_byte() == ','
 
     spec before = sheet.pending_text()
     sheet.write_row(row)
