@@ -45,5 +45,5 @@
 - Any programmer may change any fixture or seam, and the last write wins.
 - Deleting a selection, a seam or a fixture leaves the sequences that were made from it.
 - An admin can't see other people's selections or sequences, but can issue a token for any account.
-- The ids of selections and sequences are random numbers of up to 15 digits, though any from before
-  that rule keep their small ones. Selections are listed oldest first.
+- A new selection or sequence gets a random id of up to 15 digits. Selections are listed oldest
+  first.

@@ -92,14 +92,34 @@ A sort order is a list of fields such as `wrist,-length_mm`, where a minus sign 
 - Each retract goes to the highest safe height among those seams' fixtures, which is above both ends
   of every one of the seams.
 
-**Checked at run time:** the database refuses any write that would leave a seam at or above its
-fixture's safe height, and that's checked again for each seam that goes to the planner.
+**Proved** of the rest. No proof sees what a SQL statement does, so these stop at the database.
+- Whichever route saves a sequence, the steps that it hands over to be saved are the planner's, for
+  all of the seams that the selection's query returned in that transaction and no others. Steps read
+  back from their JSON unchanged (src/main.stet, src/sequences.stet).
+- The sheet for any list of steps is valid CSV that reads back as the header and one row for each
+  step, in order. Each name and number is exactly the step's, under its own column (src/sheet.stet).
+- Every route that reaches selections or sequences asks for its signed-in caller's rows, and no code
+  has a way to everyone's, even for an admin (src/main.stet). That doesn't prove that no reply gives
+  something away, which is tested.
+
+**Checked at run time:**
+- Before a sequence is saved, its seams are checked to follow the saved sort order with ties by id,
+  with none repeated. If they don't, the request gets 500 (src/order.stet). It's proved that the
+  check is always made, and that it passes just those lists. Reading the sort's text and comparing
+  two values of a field are only tested.
+- The database refuses any write that would leave a seam at or above its fixture's safe height, and
+  that's checked again for each seam that goes to the planner.
+- The database refuses any update of a saved sequence.
 
 **Only tested:**
-- Picking the seams, sorting them and finding their fixtures' safe heights, which the database does.
-  Sequences are compared with a plain model's, on generated seams and selections.
-- Saving a sequence, and writing it as JSON and as a sheet, up to the largest that's allowed.
-- That programmers can't reach each other's selections and sequences, on every route.
+- That the query returns every seam that the filter matches and no other, with its rounded length
+  and its fixture's safe height. Sequences and sheets are compared with a plain model's, value for
+  value, on every field and on generated seams, filters and sorts.
+- Storing a sequence, finding it again and sending it or its sheet, up to the largest that's allowed.
+- That a token signs in the right account, and that the database returns only that account's rows.
+  Every route is tried as another programmer. One scene is also played with and without a
+  programmer's selection and sequence, and everyone else has to get the same replies, byte for byte.
+  How long a reply takes isn't compared.
 - Retries, and programmers who act at the same time.
 
 NOTES.md has the open questions, and the smaller rules.
