@@ -5,14 +5,21 @@ import http.client
 import io
 import json
 import os
+import select
 import subprocess
 import time
+import urllib.parse
 
 MAX_SEAMS = 10_000
 TOKEN = "a token for this script only"
 LONGEST_NAME = "\U00020000" * 100  # Each of these letters takes four bytes.
 
-connection = http.client.HTTPConnection("127.0.0.1", int(os.environ["PORT"]), timeout=60)
+
+def connect():
+    return http.client.HTTPConnection("127.0.0.1", int(os.environ["PORT"]), timeout=60)
+
+
+connection = connect()
 
 
 def call(method, path, body=None, status=200, key=None):
@@ -102,6 +109,25 @@ def check_largest_selections(ids):
     assert welded(f"id > {ids[0]}", ",".join(["fixture", "-process"] * 249)) == ids[1:]
 
 
+def check_slow_searches_leave_room(ids):
+    """Ann starts more searches than there are database connections, and each takes many seconds."""
+    ann = json.loads(call("POST", "/accounts", {"name": "Ann"}, 201))["id"]
+    token = json.loads(call("POST", f"/accounts/{ann}/token", status=201))["token"]
+    filter = " or ".join(f'process like "%{LONGEST_NAME[0]}{"_" * 40}{n}"' for n in range(300))
+    path = f"/seams?filter={urllib.parse.quote_plus(filter)}"
+    searches = [connect() for _ in range(20)]
+    for search in searches:
+        search.request("GET", path, headers={"authorization": f"Bearer {token}"})
+
+    time.sleep(1)
+    call("GET", f"/seams/{ids[0]}")
+    assert len(make_sequence(f"id = {ids[0]}")["steps"]) == 1
+    ended, _, _ = select.select([search.sock for search in searches], [], [], 0)
+    assert not ended, "another programmer wasn't answered until Ann's searches began to end"
+    for search in searches:
+        search.close()
+
+
 server = subprocess.Popen(
     [os.environ["PROGRAM"]], env={**os.environ, "ADMIN_TOKEN": TOKEN}, stderr=open("log", "w")
 )
@@ -111,6 +137,7 @@ try:
     check_largest_sequence(ids)
     check_largest_selections(ids)
     check_retry_of_large_sequence(ids)
+    check_slow_searches_leave_room(ids)
 finally:
     server.terminate()
     server.wait()
