@@ -8,7 +8,9 @@ import tasks
 import server/access_test { Customer }
 import server/db { Schema }
 import server/request_search
-import server/scenarios { Reply, TestClient, anonymous, kill, start }
+import server/scenarios {
+  Reply, TestClient, anonymous, fill_in_path, kill, served_routes, start, wait,
+}
 import server/test_db
 import server/two_worlds
 import ./helpers {
@@ -646,6 +648,57 @@ test "no reply to anyone else depends on a programmer's selections and sequences
 
     _ = make_sequence(bo, "true")
     worlds.also_get(["/selections?limit=1", "/sequences?limit=1"])
+  })
+}
+
+// A request to each route that needs a token. Each is well formed, so it reaches the database.
+fn every_request() -> List<(Text, Text, Text)> {
+  routes = served_routes().filter(((_, pattern)) => pattern != "/healthz")
+  routes.map(((method, pattern)) => {
+    body: Text = match pattern {
+      "/accounts" => `{"name":"New"}`
+      "/fixtures/:name" => `{"safe_height_mm":600}`
+      "/seams" | "/seams/:id" => json.encode(Draft {})
+      "/selections" | "/selections/:id" => selection_body("true")
+      else => "\{}"
+    }
+
+    (method, fill_in_path(pattern, ["2"])[0], if method == "GET" { "" } else { body })
+  })
+}
+
+// A statement takes none of a test's time, so a lock stands in for a slow one.
+fn while_tables_are_locked(scene: fn()) {
+  with db.Pool = db.new_pool(), db.Db = test_db.of_scene() {
+    _ = tasks.all(
+      () => db.transaction_no_retry(tx => {
+        _ = tx.execute_and_count("lock table fixture, seam, selection, weld_sequence")
+        tasks.sleep(2s)
+      }),
+      () => {
+        wait(100ms)
+        scene()
+      },
+    )
+  }
+}
+
+test "whichever route a programmer keeps busy, others are served at once and nothing is dropped" {
+  set_time_limit(120s)
+  with_programmer(ann => {
+    for (method, path, body) in every_request() {
+      while_tables_are_locked(() => {
+        _ = tasks.map_index(21, i => {
+          if i < 20 {
+            expect ann.call(method, path, body).status() is 200 | 201 | 204 | 403 | 404
+          } else {
+            wait(500ms)
+            expect admin().with_timeout(500ms).post("/accounts", `{"name":"Bo"}`).end
+              is :status(201)
+          }
+        })
+      })
+    }
   })
 }
 
