@@ -22,6 +22,7 @@
 5. The sheet has the sequence's steps, in order, as they were when the sequence was made.
 6. Nobody sees or changes another programmer's selections or sequences, or can tell how many
    they have.
+7. One programmer's slow requests never take all of the database's connections.
 
 ## Other rules
 - Ties go by rising seam id even if the sort is descending, unless the sort itself has `-id`.
@@ -32,6 +33,8 @@
 - A selection that picks nothing gives a sequence with no steps.
 - A selection of more than 10,000 seams gets 422, and is never cut short. A request's body can have
   64 KiB.
+- Each copy of the server runs four of an account's requests at a time. The rest wait their turn,
+  and get 429 `busy` after 20 s.
 - A retry of a request for a sequence gets 409 `already_done` if the first reply was over 1 MiB. The
   sequence is in the list.
 - Positions are in the cell's frame, with z up, and within 1,000,000 mm of its origin. Angles are

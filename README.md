@@ -15,7 +15,8 @@ It needs Postgres 14 or later. This builds it, and serves it on a development da
 
 For production, build with `stet release`, and set `DATABASE_URL` and `ADMIN_TOKEN` (16 bytes or
 more). It creates its own tables. It listens on 127.0.0.1:8080 unless `HOST` or `PORT` is set, and
-`HOSTS` lists the names that it answers to.
+`HOSTS` lists the names that it answers to. It keeps 16 connections to the database, of which one
+account can use four, so don't set `SQL_POOL` much lower.
 
 ## An example
 
@@ -121,5 +122,6 @@ A sort order is a list of fields such as `wrist,-length_mm`, where a minus sign 
   programmer's selection and sequence, and everyone else has to get the same replies, byte for byte.
   How long a reply takes isn't compared.
 - Retries, and programmers who act at the same time.
+- That others are still served while one programmer keeps any route busy.
 
 NOTES.md has the open questions, and the smaller rules.

@@ -19,6 +19,7 @@ import ./planner
 import ./seams
 import ./selections
 import ./sequences
+import ./turns
 
 // Whichever route saves a sequence, its steps are the planner's, for the seams that its selection
 // picked in that same transaction.
@@ -90,6 +91,7 @@ fn main() {
         request => access.sign_in(request, admin_token),
         http.json_errors,
         add_routes,
+        order: turns.TakeTurns { max_body: http_config.max_body },
       )
     }
   })

@@ -657,7 +657,7 @@ fn every_request() -> List<(Text, Text, Text)> {
   routes.map(((method, pattern)) => {
     body: Text = match pattern {
       "/accounts" => `{"name":"New"}`
-      "/fixtures/:name" => `{"safe_height_mm":600}`
+      "/fixtures/:name*" => `{"safe_height_mm":600}`
       "/seams" | "/seams/:id" => json.encode(Draft {})
       "/selections" | "/selections/:id" => selection_body("true")
       else => "\{}"
@@ -668,12 +668,15 @@ fn every_request() -> List<(Text, Text, Text)> {
 }
 
 // A statement takes none of a test's time, so a lock stands in for a slow one.
-fn while_tables_are_locked(scene: fn()) {
+fn while_tables_are_locked(time: Duration, scene: fn()) {
   with db.Pool = db.new_pool(), db.Db = test_db.of_scene() {
     _ = tasks.all(
       () => db.transaction_no_retry(tx => {
         _ = tx.execute_and_count("lock table fixture, seam, selection, weld_sequence")
-        tasks.sleep(2s)
+        for _ in 0..time.seconds() {
+          _ = tasks.sleep(1s)
+          _ = tx.one<Int>("select 1")  // The database would end an idle transaction.
+        }
       }),
       () => {
         wait(100ms)
@@ -687,7 +690,7 @@ test "whichever route a programmer keeps busy, others are served at once and not
   set_time_limit(120s)
   with_programmer(ann => {
     for (method, path, body) in every_request() {
-      while_tables_are_locked(() => {
+      while_tables_are_locked(2s, () => {
         _ = tasks.map_index(21, i => {
           if i < 20 {
             expect ann.call(method, path, body).status() is 200 | 201 | 204 | 403 | 404
@@ -699,6 +702,30 @@ test "whichever route a programmer keeps busy, others are served at once and not
         })
       })
     }
+  })
+}
+
+test "a request that has waited 20 s for its turn is refused, and isn't done later" {
+  with_programmer(ann => {
+    while_tables_are_locked(22s, () => {
+      statuses = tasks.map_index(5, _ => post_selection(ann, "true").status())
+      expect statuses.sorted() == [201, 201, 201, 201, 429]
+    })
+
+    expect ann.get("/selections").int_at("items.size") == 4
+  })
+}
+
+test "requests whose bodies are slow to arrive don't use up a programmer's turns" {
+  with_programmer(ann => {
+    _ = tasks.map_index(9, i => {
+      if i < 8 {
+        expect post_seam(ann.with_slow_body(10s)).status() == 201
+      } else {
+        wait(1s)
+        expect ann.with_timeout(1s).get("/seams").end is :status(200)
+      }
+    })
   })
 }
 
