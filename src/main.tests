@@ -59,6 +59,24 @@ test "an account that's added as an admin can add others" {
   })
 }
 
+test "an admin whose token is ended can't get another by a request that was on its way" {
+  with_server(() => {
+    id = admin().post("/accounts", `{"name":"eve","role":"admin"}`).int_at("id")
+    path = "/accounts/{id}/token"
+    eve = with_token("eve", admin().post(path, "").text_at("token"))
+    (late, ending) = tasks.all(
+      () => eve.with_slow_body(1s).post(path, "\{}"),
+      () => {
+        wait(500ms)
+        admin().post(path, "")
+      },
+    )
+
+    expect late.status() == 401
+    expect with_token("heir", ending.text_at("token")).get("/seams").status() == 200
+  })
+}
+
 // ## Fixtures
 
 test "a fixture is added and changed by its name" {
