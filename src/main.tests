@@ -747,6 +747,30 @@ test "requests whose bodies are slow to arrive don't use up a programmer's turns
   })
 }
 
+test "no route serves a request whose token was ended while it waited" {
+  set_time_limit(120s)
+  with_server(() => {
+    id = admin().post("/accounts", `{"name":"eve","role":"admin"}`).int_at("id")
+    for (method, path, body) in every_request() {
+      eve = with_token("eve", admin().post("/accounts/{id}/token", "").text_at("token"))
+      while_tables_are_locked(1s, () => {
+        // The first four take her turns, so that the fifth has to wait.
+        _ = tasks.map_index(6, i => match i {
+          0..=3 => { _ = eve.get("/seams") }
+          4 => {
+            wait(200ms)
+            expect eve.call(method, path, body).status() == 401
+          }
+          else => {
+            wait(400ms)
+            expect admin().post("/accounts/{id}/token", "").status() == 201
+          }
+        })
+      })
+    }
+  })
+}
+
 test "no request breaks a rule or gets a 500" (seed: request_search.Seed) {
   set_time_limit(5m)
   request_search.run(with_server, seed, set_up_programmer)
