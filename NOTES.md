@@ -23,6 +23,8 @@
 6. Nobody sees or changes another programmer's selections or sequences, or can tell how many
    they have.
 7. One programmer's slow requests never take all of the database's connections.
+8. Once a token has been ended, no request starts its work with it, even one that had already
+   arrived. Work that had started may finish.
 
 ## Other rules
 - Ties go by rising seam id even if the sort is descending, unless the sort itself has `-id`.

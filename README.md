@@ -111,6 +111,8 @@ A sort order is a list of fields such as `wrist,-length_mm`, where a minus sign 
 - The database refuses any write that would leave a seam at or above its fixture's safe height, and
   that's checked again for each seam that goes to the planner.
 - The database refuses any update of a saved sequence.
+- A stored token is looked up again just before a handler runs, and for a write in the same
+  transaction. If it has been ended since the request arrived, the request gets 401.
 
 **Only tested:**
 - That the query returns every seam that the filter matches and no other, with its rounded length

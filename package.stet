@@ -9,3 +9,6 @@ limits src/main.stet
   only src/access may use server/tables
   nobody may use db.unchecked
   nobody may use other opt-outs
+
+  // A handler takes one of src/access's callers, which check that the token hasn't been ended.
+  nobody may use http.SignedIn.admit, http.Staff.admit, http.MaybeStaff.admit

@@ -1,13 +1,16 @@
 // Who is calling, and which rows they may reach. A statement takes each table from one of these
 // functions, so a handler can't forget whose rows they are.
 
+import error
 import json { Json }
 import keys
 import sql { Row }
 import server/auth
+import server/db { Tx }
 import server/http { SignedIn, Staff }
 import server/row_ids
 import server/tables
+import server/verbs
 
 // ## Callers
 
@@ -19,22 +22,61 @@ pub Role is Row
 // The migration for accounts adds this one, which is an admin.
 const admin_id: Str = "1"
 
+// What a request signed in with. The first admin's token is a setting, so it has no hash here.
+pub data Credential { account_id: Text, token_hash: [u8; 32]? }
+
 data TokenOwner is Row { id: Int, role: Role }
 
-// The first admin's token is a setting. Every other is stored, as its hash.
-pub fn sign_in(request: http.SignInRequest, admin_token: keys.Key) -> auth.SignIn<Text> {
+// Every token but the first admin's is stored, as its hash.
+pub fn sign_in(request: http.SignInRequest, admin_token: keys.Key) -> auth.SignIn<Credential> {
   proof = auth.verify_key("ADMIN_TOKEN", request.bearer(), admin_token) catch e {
     return auth.key_unavailable(e)
   }
 
   if proof is not none {
-    return auth.by_proof_lookup(proof, _ => :found(copy admin_id, Int(Role.admin)))
+    return auth.by_proof_lookup_with_id(
+      proof,
+      _ => :found(Credential { account_id: admin_id, token_hash: none }, Int(Role.admin)),
+      found => found.account_id,
+    )
   }
 
-  auth.by_hash(request.bearer(), hash => {
-    owner = Accounts.whole().find_by_token<TokenOwner>("token_hash", hash) else return :unknown
-    :found("{owner.id}", Int(owner.role))
-  })
+  auth.by_hash_with_id(request.bearer(), find_credential, found => found.account_id)
+}
+
+fn find_credential(take hash: [u8; 32]) -> auth.LookupResult<Credential> {
+  owner = Accounts.whole().find_by_token<TokenOwner>("token_hash", hash) else return :unknown
+  :found(Credential { account_id: "{owner.id}", token_hash: hash }, Int(owner.role))
+}
+
+// A handler takes one of these two as its caller. An admin is a programmer too.
+pub check Programmer { by: SignedIn<Credential> }
+pub check Admin { by: Staff<Credential> }
+
+pub Programmer is verbs.Caller<Credential> {
+  checks = ["current token"]
+  fn admit(take by: SignedIn<Credential>, _given: (), edit tx: Tx) -> Programmer {
+    check_token(by, edit tx)
+    Programmer { by }
+  }
+}
+
+pub Admin is verbs.Caller<Credential> {
+  checks = ["current token"]
+  fn admit(take by: Staff<Credential>, _given: (), edit tx: Tx) -> Admin {
+    check_token(http.caller_of_staff(by), edit tx)
+    Admin { by }
+  }
+}
+
+// A request signs in as it arrives, and its token may be ended while it waits. For a change, this
+// runs in the same transaction.
+fn check_token(caller: SignedIn<Credential>, edit tx: Tx) {
+  hash = caller.id.token_hash else return
+  account = Accounts.readable(caller.owner())
+  if tx.one<Int>("select id from {account} where token_hash = {hash}") is none {
+    fail error.new(401, "this token has been ended")
+  }
 }
 
 // ## Accounts
@@ -46,8 +88,8 @@ Accounts is tables.OfMember {
   member_column = "id"
 }
 
-pub fn accounts(admin: Staff<Text>) -> sql.Writable<Accounts, sql.Everyone> {
-  Accounts.whole().for_staff(admin)
+pub fn accounts(admin: Admin) -> sql.Writable<Accounts, sql.Everyone> {
+  Accounts.whole().for_staff(admin.by)
 }
 
 // ## The library
@@ -64,7 +106,7 @@ pub Fixtures is row_ids.Table {
   fn column() -> row_ids.Column { Fixtures.whole().ids_in("name") }
 }
 
-pub fn fixtures(_: SignedIn<Text>) -> sql.Writable<Fixtures, sql.Everyone> { Fixtures.rows() }
+pub fn fixtures(_: Programmer) -> sql.Writable<Fixtures, sql.Everyone> { Fixtures.rows() }
 
 pub type Seams {}
 Seams is tables.Shared { name = "seam" }
@@ -74,7 +116,7 @@ pub Seams is row_ids.Table {
   fn column() -> row_ids.Column { Seams.whole().ids_in("id") }
 }
 
-pub fn seams(_: SignedIn<Text>) -> sql.Writable<Seams, sql.Everyone> { Seams.rows() }
+pub fn seams(_: Programmer) -> sql.Writable<Seams, sql.Everyone> { Seams.rows() }
 
 // ## A programmer's own rows
 // Nobody else reaches these, not even an admin.
@@ -91,8 +133,8 @@ pub Selections is row_ids.Table {
   fn column() -> row_ids.Column { Selections.whole().ids_in("id") }
 }
 
-pub fn own_selections(caller: SignedIn<Text>) -> sql.Writable<Selections> {
-  Selections.writable(caller.owner())
+pub fn own_selections(caller: Programmer) -> sql.Writable<Selections> {
+  Selections.writable(caller.by.owner())
 }
 
 pub type Sequences {}
@@ -107,11 +149,11 @@ pub Sequences is row_ids.Table {
   fn column() -> row_ids.Column { Sequences.whole().ids_in("id") }
 }
 
-pub fn own_sequences(caller: SignedIn<Text>) -> sql.Rows<Sequences> {
-  Sequences.readable(caller.owner())
+pub fn own_sequences(caller: Programmer) -> sql.Rows<Sequences> {
+  Sequences.readable(caller.by.owner())
 }
 
 // main.stet says which functions may call this.
-pub fn own_sequences_to_write(caller: SignedIn<Text>) -> sql.Writable<Sequences> {
-  Sequences.writable(caller.owner())
+pub fn own_sequences_to_write(caller: Programmer) -> sql.Writable<Sequences> {
+  Sequences.writable(caller.by.owner())
 }

@@ -4,15 +4,15 @@ import error
 import json { Json }
 import sql { Row }
 import server/db { Page, Tx }
-import server/http { SignedIn, WithSlashes }
+import server/http { WithSlashes }
 import server/owned
 import server/row
 import server/row_ids { Id }
 import server/verbs { Verbs }
-import ./access { Fixtures }
+import ./access { Credential, Fixtures, Programmer }
 import ./values { Coordinate, Name }
 
-pub fn add_routes(edit router: http.Router<Text>) {
+pub fn add_routes(edit router: http.Router<Credential>) {
   router.read("GET /fixtures", list_fixtures)
   router.read("GET /fixtures/:name*", show_fixture)
   router.change("PUT /fixtures/:name*", put_fixture)
@@ -21,22 +21,17 @@ pub fn add_routes(edit router: http.Router<Text>) {
 
 data Fixture is Json, Row { name: Id<Fixtures>, safe_height_mm: Coordinate }
 
-fn list_fixtures(caller: SignedIn<Text>, paging: owned.Wanted<100>) -> Page<Fixture> {
+fn list_fixtures(caller: Programmer, paging: owned.Wanted<100>) -> Page<Fixture> {
   db.page<Fixture>(access.fixtures(caller), "name", paging.page())
 }
 
-fn show_fixture(caller: SignedIn<Text>, name: WithSlashes) -> Fixture {
+fn show_fixture(caller: Programmer, name: WithSlashes) -> Fixture {
   error.found(db.one<Fixture>("select * from {access.fixtures(caller)} where name = {name.text}"))
 }
 
 data FixtureInput is Json { safe_height_mm: Coordinate }
 
-fn put_fixture(
-  caller: SignedIn<Text>,
-  edit tx: Tx,
-  name: WithSlashes,
-  input: FixtureInput,
-) -> Fixture {
+fn put_fixture(caller: Programmer, edit tx: Tx, name: WithSlashes, input: FixtureInput) -> Fixture {
   valid_name = error.check_field("name", Name.of(name.text), "isn't a valid name")
   row.required(tx.execute_one<Fixture>("""
     insert into {access.fixtures(caller)} (name, safe_height_mm)
@@ -47,6 +42,6 @@ fn put_fixture(
 }
 
 // The foreign key refuses this with 409 while the fixture has seams.
-fn delete_fixture(caller: SignedIn<Text>, edit tx: Tx, name: WithSlashes) {
+fn delete_fixture(caller: Programmer, edit tx: Tx, name: WithSlashes) {
   tx.must_change("delete from {access.fixtures(caller)} where name = {name.text}")
 }

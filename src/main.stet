@@ -11,7 +11,7 @@ import server/db { Db }
 import server/http
 import server/owned
 import server/tables
-import ./access { Role }
+import ./access { Credential, Role }
 import ./accounts
 import ./database
 import ./fixtures
@@ -37,7 +37,7 @@ claim before tables.OfMember.writable(member, _) inside http.run_route {
   any http.SignedIn.owner(_) returned owner { identical(owner, member) }
 }
 
-claim before tables.OfMember.readable(member, _) inside http.run_route {
+claim before tables.OfMember.readable(member, _) inside http.run_route, access.check_token {
   any http.SignedIn.owner(_) returned owner { identical(owner, member) }
 }
 
@@ -50,7 +50,7 @@ claim never uses owned.Whole.due_when
 claim never uses tables.OfMember.as_parents
 claim never uses tables.OfMember.readable_of_members
 
-fn add_routes(edit router: http.Router<Text>) {
+fn add_routes(edit router: http.Router<Credential>) {
   accounts.add_routes(edit router)
   fixtures.add_routes(edit router)
   seams.add_routes(edit router)

@@ -2,16 +2,16 @@
 import error
 import json { Json }
 import server/db { Page, Tx }
-import server/http { Created, SignedIn }
+import server/http { Created }
 import server/owned
 import server/row
 import server/verbs { Verbs }
-import ./access
+import ./access { Credential, Programmer }
 import ./seam { Seam }
 import ./search
 import ./values { Angle, Coordinate, Name, Wrist }
 
-pub fn add_routes(edit router: http.Router<Text>) {
+pub fn add_routes(edit router: http.Router<Credential>) {
   router.read("GET /seams", list_seams)
   router.read("GET /seams/:id", show_seam)
   router.change("POST /seams", add_seam)
@@ -22,11 +22,11 @@ pub fn add_routes(edit router: http.Router<Text>) {
 data Wanted is http.Query { filter: Text? = none, sort: Text = "" }
 
 // This also lets a programmer try a selection before saving it.
-fn list_seams(caller: SignedIn<Text>, wanted: Wanted, paging: owned.Wanted<100>) -> Page<Seam> {
+fn list_seams(caller: Programmer, wanted: Wanted, paging: owned.Wanted<100>) -> Page<Seam> {
   search.query(caller, wanted.filter else "true", wanted.sort).page<Seam>(paging.page())
 }
 
-fn show_seam(caller: SignedIn<Text>, id: Int) -> Seam {
+fn show_seam(caller: Programmer, id: Int) -> Seam {
   error.found(db.find<Seam>(access.seams(caller), id))
 }
 
@@ -46,12 +46,12 @@ data SeamInput is Json {
 }
 
 // The foreign key would refuse the seam too, but wouldn't say which field is wrong.
-fn check_fixture(caller: SignedIn<Text>, edit tx: Tx, name: Str) {
+fn check_fixture(caller: Programmer, edit tx: Tx, name: Str) {
   found = tx.one<Text>("select name from {access.fixtures(caller)} where name = {name}")
   _ = error.check_field("fixture", found, "isn't in the library")
 }
 
-fn add_seam(caller: SignedIn<Text>, edit tx: Tx, new: SeamInput) -> Created<Seam> {
+fn add_seam(caller: Programmer, edit tx: Tx, new: SeamInput) -> Created<Seam> {
   check_fixture(caller, edit tx, new.fixture)
   Created(row.required(tx.execute_one<Seam>("""
     insert into {access.seams(caller)} (
@@ -68,7 +68,7 @@ fn add_seam(caller: SignedIn<Text>, edit tx: Tx, new: SeamInput) -> Created<Seam
     """)))
 }
 
-fn replace_seam(caller: SignedIn<Text>, edit tx: Tx, id: Int, new: SeamInput) -> Seam {
+fn replace_seam(caller: Programmer, edit tx: Tx, id: Int, new: SeamInput) -> Seam {
   check_fixture(caller, edit tx, new.fixture)
   error.found(tx.execute_one<Seam>("""
     update {access.seams(caller)} set
@@ -82,6 +82,6 @@ fn replace_seam(caller: SignedIn<Text>, edit tx: Tx, id: Int, new: SeamInput) ->
     """))
 }
 
-fn delete_seam(caller: SignedIn<Text>, edit tx: Tx, id: Int) {
+fn delete_seam(caller: Programmer, edit tx: Tx, id: Int) {
   tx.must_change("delete from {access.seams(caller)} where id = {id}")
 }

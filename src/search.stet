@@ -3,13 +3,12 @@ import error
 import filters
 import sql
 import server/db_query { column }
-import server/http { SignedIn }
-import ./access
+import ./access { Programmer }
 import ./planner { Selected }
 
 // Its rows can be read as a Selected or as a Seam. Fails with 400 if the filter or the sort order
 // is invalid.
-pub fn query(caller: SignedIn<Text>, filter: Str, sort: Str) -> db_query.Query {
+pub fn query(caller: Programmer, filter: Str, sort: Str) -> db_query.Query {
   condition = filters.parse(filter) catch e { fail error.with_field(e, "filter") }
   var order = filters.parse_sort(sort) catch e { fail error.with_field(e, "sort") }
 
@@ -18,7 +17,7 @@ pub fn query(caller: SignedIn<Text>, filter: Str, sort: Str) -> db_query.Query {
   db_query.build("seams", condition, order, _ => library(caller))
 }
 
-fn library(caller: SignedIn<Text>) -> db_query.Table {
+fn library(caller: Programmer) -> db_query.Table {
   rows: sql.Rows<Selected> = """
     select seam.*, fixture.safe_height_mm
     from {access.seams(caller)} join {access.fixtures(caller)} on fixture.name = seam.fixture

@@ -4,16 +4,16 @@ import error
 import json { Json }
 import sql { Row }
 import server/db { Page, Tx }
-import server/http { Created, SignedIn }
+import server/http { Created }
 import server/owned
 import server/row
 import server/row_ids { Id }
 import server/verbs { Verbs }
-import ./access { Selections }
+import ./access { Credential, Programmer, Selections }
 import ./search
 import ./values { Name }
 
-pub fn add_routes(edit router: http.Router<Text>) {
+pub fn add_routes(edit router: http.Router<Credential>) {
   router.read("GET /selections", list_selections)
   router.read("GET /selections/:id", show_selection)
   router.change("POST /selections", add_selection)
@@ -33,22 +33,20 @@ pub data Selection is Row {
 pub Selection is Json { skip created_at }
 pub Selection is row_ids.Searchable { skip created_at }
 
-fn list_selections(caller: SignedIn<Text>, paging: owned.Wanted<100>) -> Page<Selection> {
+fn list_selections(caller: Programmer, paging: owned.Wanted<100>) -> Page<Selection> {
   db.page<Selection>(access.own_selections(caller), "created_at, id", paging.page())
 }
 
-fn show_selection(caller: SignedIn<Text>, id: Int) -> Selection {
+fn show_selection(caller: Programmer, id: Int) -> Selection {
   error.found(db.find<Selection>(access.own_selections(caller), id))
 }
 
 data SelectionInput is Json { name: Name, filter: Text, sort: Text = "" }
 
 // Refuses a selection that no sequence could be made from, while its author is there to mend it.
-fn SelectionInput.validate(self, caller: SignedIn<Text>) {
-  _ = search.query(caller, @filter, @sort)
-}
+fn SelectionInput.validate(self, caller: Programmer) { _ = search.query(caller, @filter, @sort) }
 
-fn add_selection(caller: SignedIn<Text>, edit tx: Tx, new: SelectionInput) -> Created<Selection> {
+fn add_selection(caller: Programmer, edit tx: Tx, new: SelectionInput) -> Created<Selection> {
   new.validate(caller)
   Created(row.required(tx.execute_one<Selection>("""
     insert into {access.own_selections(caller)} (name, filter, sort)
@@ -57,12 +55,7 @@ fn add_selection(caller: SignedIn<Text>, edit tx: Tx, new: SelectionInput) -> Cr
     """)))
 }
 
-fn replace_selection(
-  caller: SignedIn<Text>,
-  edit tx: Tx,
-  id: Int,
-  new: SelectionInput,
-) -> Selection {
+fn replace_selection(caller: Programmer, edit tx: Tx, id: Int, new: SelectionInput) -> Selection {
   new.validate(caller)
   error.found(tx.execute_one<Selection>("""
     update {access.own_selections(caller)}
@@ -72,6 +65,6 @@ fn replace_selection(
     """))
 }
 
-fn delete_selection(caller: SignedIn<Text>, edit tx: Tx, id: Int) {
+fn delete_selection(caller: Programmer, edit tx: Tx, id: Int) {
   tx.must_change("delete from {access.own_selections(caller)} where id = {id}")
 }

@@ -5,13 +5,13 @@ import json { Json }
 import sql { Row }
 import server/db { Page, Tx }
 import server/db_query
-import server/http { Created, SignedIn }
+import server/http { Created }
 import server/owned
 import server/row
 import server/row_ids { Id }
 import server/sheets
 import server/verbs { Verbs }
-import ./access { Sequences }
+import ./access { Credential, Programmer, Sequences }
 import ./order
 import ./planner { Selected, Step }
 import ./search
@@ -21,7 +21,7 @@ import ./sheet
 // A sequence is held in memory whole, so it needs a limit. Real ones have far fewer seams.
 const max_seams = 10_000
 
-pub fn add_routes(edit router: http.Router<Text>) {
+pub fn add_routes(edit router: http.Router<Credential>) {
   router.read("GET /sequences", list_sequences)
   router.change("DELETE /sequences/:id", delete_sequence)
 
@@ -52,20 +52,20 @@ Sequence is row_ids.Searchable { skip steps }
 
 data Summary is Json, Row { id: Int, name: Text, filter: Text, sort: Text, created_at: Moment }
 
-fn list_sequences(caller: SignedIn<Text>, paging: owned.Wanted<100>) -> Page<Summary> {
+fn list_sequences(caller: Programmer, paging: owned.Wanted<100>) -> Page<Summary> {
   db.page<Summary>(access.own_sequences(caller), "created_at desc, id desc", paging.page())
 }
 
-fn show_sequence(caller: SignedIn<Text>, id: Int) -> Sequence {
+fn show_sequence(caller: Programmer, id: Int) -> Sequence {
   error.found(db.find<Sequence>(access.own_sequences(caller), id))
 }
 
-fn download_sheet(caller: SignedIn<Text>, id: Int) -> http.Response {
+fn download_sheet(caller: Programmer, id: Int) -> http.Response {
   sheets.download("sequence-{id}.csv", sheet.of(show_sequence(caller, id).steps.value.value))
 }
 
 // This is one transaction, so it sees the selection, the seams and the fixtures at one moment.
-fn add_sequence(caller: SignedIn<Text>, edit tx: Tx, id: Int) -> Created<Sequence> {
+fn add_sequence(caller: Programmer, edit tx: Tx, id: Int) -> Created<Sequence> {
   // The selection is used as it was saved.
   claim before save(_, _, selection, _) {
     any Tx.find<Selection>(_, _, _) returned found { found == selection }
@@ -77,12 +77,7 @@ fn add_sequence(caller: SignedIn<Text>, edit tx: Tx, id: Int) -> Created<Sequenc
 }
 
 // The rule in main.stet says what this may be given, so keep it to the one statement.
-fn save(
-  caller: SignedIn<Text>,
-  edit tx: Tx,
-  selection: Selection,
-  take steps: List<Step>,
-) -> Sequence {
+fn save(caller: Programmer, edit tx: Tx, selection: Selection, take steps: List<Step>) -> Sequence {
   row.required(tx.execute_one<Sequence>("""
     insert into {access.own_sequences_to_write(caller)} (name, filter, sort, steps)
     values ({selection.name}, {selection.filter}, {selection.sort}, {json.AsText(Steps(steps))})
@@ -91,7 +86,7 @@ fn save(
 }
 
 // Returns all of the selection's seams, in its order. It fails rather than leave any out.
-fn select_seams(caller: SignedIn<Text>, edit tx: Tx, selection: Selection) -> List<Selected> {
+fn select_seams(caller: Programmer, edit tx: Tx, selection: Selection) -> List<Selected> {
   // These are all of the rows that the selection's own query returned, and no others.
   claim if succeeds {
     any search.query(_, filter, sort) returned query {
@@ -127,6 +122,6 @@ fn select_seams(caller: SignedIn<Text>, edit tx: Tx, selection: Selection) -> Li
   selected
 }
 
-fn delete_sequence(caller: SignedIn<Text>, edit tx: Tx, id: Int) {
+fn delete_sequence(caller: Programmer, edit tx: Tx, id: Int) {
   tx.must_change("delete from {access.own_sequences_to_write(caller)} where id = {id}")
 }

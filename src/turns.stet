@@ -3,6 +3,7 @@
 import error
 import server/http
 import server/slots
+import ./access { Credential }
 
 // A quarter of the usual 16 connections.
 const max_running_each = 4
@@ -13,16 +14,20 @@ const max_wait = 20s
 // before they have a connection.
 pub data TakeTurns { max_body: Size }
 
-pub TakeTurns is http.Order<Text> {
-  fn answer(self, edit arrived: http.Arrived<Text>, steps: http.OrderSteps<Text>) -> http.Response {
+pub TakeTurns is http.Order<Credential> {
+  fn answer(
+    self,
+    edit arrived: http.Arrived<Credential>,
+    steps: http.OrderSteps<Credential>,
+  ) -> http.Response {
     arrived.require_path()
     route = arrived.require_route()
-    account_id = arrived.caller() else return arrived.run(steps, route)
+    caller = arrived.caller() else return arrived.run(steps, route)
 
     // A body that trickles in mustn't hold a turn.
     arrived.read_body(steps, @max_body)
     slots.run_when_free(
-      account_id,
+      caller.account_id,
       () => max_running_each,
       max_wait,
       () => arrived.run(steps, route),
