@@ -30,7 +30,13 @@ claim before sequences.save(_, _, selection, steps) inside db.change {
   }
 }
 
+// Nothing else can write a sequence, whether by this function or by a new one like it.
 claim never uses access.own_sequences_to_write except [sequences.save, sequences.delete_sequence]
+
+claim never uses tables.OfMember.writable except [
+  access.own_selections,
+  access.own_sequences_to_write,
+]
 
 // Every route that reaches selections or sequences asks for the rows of its own caller.
 claim before tables.OfMember.writable(member, _) inside http.run_route {
