@@ -3,14 +3,29 @@
 ## Open questions
 - **Who works out a seam's wrist configuration?** The spec says that the torch angles demand one,
   but that depends on the robot and the torch mount, and it gives neither. So the programmer enters
-  it with the angles, as `flip` or `no_flip`, and nothing checks that the two agree.
+  it with the angles, as `flip` or `no_flip`, and nothing checks that the two agree. So two seams
+  with the same angles can differ in it, and a wrong entry leaves out a retract.
 - **What is the safe height?** The spec doesn't say. Here each fixture has one, which the programmer
   enters, since only they know where its clamps are. A sequence retracts to the highest safe height
   among the fixtures that it welds. It knows nothing of other things in the cell.
 - **Should a sequence follow later changes to the library?** Here it doesn't, so that the sheet is
-  always the sequence that was reviewed. After a change, the programmer asks for a new one.
+  always the sequence that was reviewed. After a change, the programmer asks for a new one. Nothing
+  warns that an old sheet retracts below a safe height that has since been raised.
 - **What does the offline programming software read?** The spec names no product, so the sheet is
-  plain CSV with a row for each step.
+  plain CSV with a row for each step. It isn't meant for a spreadsheet: one that splits rows at
+  semicolons could run part of a name such as `a;=1+1;` as a formula.
+- **Should names that look alike be the same name?** Here they're compared by their bytes, and may
+  have invisible marks such as U+FE0F. So `process = "mig"` misses a seam whose process was pasted
+  with one, and `ä` differs from `a` with a combining mark. They could be normalized or refused.
+- **How much may one programmer store?** Here there's no limit, and nothing expires. Each empty POST
+  can save another sequence of up to 11 MB, before compression. A quota would need a number.
+- **How long may a filter run?** Here it has the request's 30 s. Four programmers who each run four
+  slow ones at once can still hold up the rest. A shorter limit could refuse a real selection.
+- **Should the first admin have only `ADMIN_TOKEN`?** Here account 1 can be issued a token too, and
+  neither ends the other. Accounts can't be listed or removed, so only the database shows which
+  admins someone has added.
+- **May an admin read a programmer's work?** Not as themselves, but they can issue a token for any
+  account and use it. That ends the programmer's own token.
 
 ## What must always hold
 1. Each selected seam is in the sequence exactly once, and no other seam is.
@@ -31,7 +46,8 @@
 - Text sorts by its bytes, so `F12` is before `F2`, and `Z` before `a`. `=` and `in` tell upper case
   from lower, while `contains`, `starts_with` and `like` ignore it in ASCII letters.
 - A selection is refused when it's saved if it's blank, malformed, names an unknown field, or has
-  about 500 comparisons and sort keys. Its values aren't checked, so `wrist = "flop"` picks nothing.
+  about 500 comparisons and sort keys. An `in` counts as one for ids or text, but each length,
+  position or angle in it counts. Its values aren't checked, so `wrist = "flop"` picks nothing.
 - A selection that picks nothing gives a sequence with no steps.
 - A selection of more than 10,000 seams gets 422, and is never cut short. A request's body can have
   64 KiB.
@@ -46,9 +62,9 @@
 - A seam's fixture has to be in the library. A fixture can't be renamed, or deleted while it has
   seams (409). A write that would leave a seam at or above its fixture's safe height gets 409.
 - A name has 1 to 100 printable characters, begins with a letter or a digit, and doesn't end with a
-  space. In a path, a slash in a fixture's name is written `%2F`.
+  space. In a path, a slash in a fixture's name is written `%2F`, and a name with `.` or `..`
+  as a whole part after a slash is refused.
 - Any programmer may change any fixture or seam, and the last write wins.
 - Deleting a selection, a seam or a fixture leaves the sequences that were made from it.
-- An admin can't see other people's selections or sequences, but can issue a token for any account.
 - A new selection or sequence gets a random id of up to 15 digits. Selections are listed oldest
   first.

@@ -18,6 +18,9 @@ more). It creates its own tables. It listens on 127.0.0.1:8080 unless `HOST` or 
 `HOSTS` lists the names that it answers to. It keeps 16 connections to the database, of which one
 account can use four, so don't set `SQL_POOL` much lower.
 
+`ADMIN_TOKEN` signs in account 1, and only changing the setting ends it. If it leaks, also ask for a
+new token for account 1, since one that was issued for that account outlasts the setting.
+
 ## An example
 
     api() { route=$1; shift; curl -s "127.0.0.1:8080$route" -H "Authorization: Bearer $TOKEN" "$@"; echo; }
@@ -56,7 +59,7 @@ All programmers share the fixtures and seams. Selections and sequences are their
 | Route | What it does |
 |-|-|
 | `POST /accounts` | Adds an account, from a `name` and an optional `role` (`programmer` or `admin`). For admins |
-| `POST /accounts/:id/token` | Returns a new token for the account, and ends its last one. For admins |
+| `POST /accounts/:id/token` | Returns a new token for the account, and ends the last one that it returned. For admins |
 | `GET /fixtures` | Lists the fixtures |
 | `PUT`, `GET`, `DELETE /fixtures/:name` | Saves, shows or deletes a fixture, which has a `safe_height_mm` |
 | `POST /seams` | Adds a seam, from all of the fields in the example |
@@ -95,8 +98,9 @@ A sort order is a list of fields such as `wrist,-length_mm`, where a minus sign 
 
 **Proved** of the rest. No proof sees what a SQL statement does, so these stop at the database.
 - Whichever route saves a sequence, the steps that it hands over to be saved are the planner's, for
-  all of the seams that the selection's query returned in that transaction and no others. Steps read
-  back from their JSON unchanged (src/main.stet, src/sequences.stet).
+  all of the seams that the selection's query returned in that transaction and no others. Only the
+  functions that save and delete a sequence can write to that table. Steps read back from their JSON
+  unchanged (src/main.stet, src/sequences.stet).
 - The sheet for any list of steps is valid CSV that reads back as the header and one row for each
   step, in order. Each name and number is exactly the step's, under its own column (src/sheet.stet).
 - Every route that reaches selections or sequences asks for its signed-in caller's rows, and no code
@@ -112,7 +116,7 @@ A sort order is a list of fields such as `wrist,-length_mm`, where a minus sign 
   that's checked again for each seam that goes to the planner.
 - The database refuses any update of a saved sequence.
 - A stored token is looked up again just before a handler runs, and for a write in the same
-  transaction. If it has been ended since the request arrived, the request gets 401.
+  transaction. If it has been ended since the request arrived, the request is refused.
 
 **Only tested:**
 - That the query returns every seam that the filter matches and no other, with its rounded length

@@ -51,6 +51,15 @@ test "only an admin hands out tokens, and a new token ends the last one" {
   })
 }
 
+test "a new token for the first admin doesn't end ADMIN_TOKEN" {
+  with_server(() => {
+    second = with_token("second", admin().post("/accounts/1/token", "").text_at("token"))
+    expect second.get("/seams").status() == 200 and admin().get("/seams").status() == 200
+    expect admin().post("/accounts/1/token", "").status() == 201
+    expect second.get("/seams").status() == 401
+  })
+}
+
 test "an account that's added as an admin can add others" {
   with_server(() => {
     id = admin().post("/accounts", `{"name":"eve","role":"admin"}`).int_at("id")
@@ -348,6 +357,7 @@ test "an invalid selection isn't saved" {
       ("fixture = \"\u{0}\"", ""),
       ("true", "colour"),
       ("id = 1 or ".repeat(500) + "id = 1", ""),
+      ("length_mm in ({List.filled_by(501, n => "{n}").join(",")})", ""),
       ("true", "id,".repeat(500) + "id"),
     ] {
       expect post_selection(ann, filter, sort).status() == 400

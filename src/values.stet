@@ -16,7 +16,8 @@ pub Wrist is Json
 pub Wrist is Row
 
 // The name of a fixture, a process, a selection or an account. Sheets have names as they are, so
-// the rule for the first character is what stops a spreadsheet from running one as a formula.
+// the rule for the first character is what stops a spreadsheet from running one as a formula, as
+// long as it splits the rows at their commas.
 pub type Name = Text
   where is_name(it),
     "must be 1 to 100 printable characters, begin with a letter or a digit, and not end with a space"
