@@ -117,5 +117,10 @@ pub Migrations is db.Schema {
       "index_sequence_by_age",
       "create index concurrently if not exists weld_sequence_by_age on weld_sequence (owner_id, created_at, id)",
     ),
+    db.step("add_seam_label", `alter table seam add label text collate "C" not null default ''`),
+    db.step(
+      "index_seam_by_label",
+      "create unique index concurrently if not exists seam_by_label on seam (fixture, label) where label <> ''",
+    ),
   ]
 }

@@ -56,6 +56,7 @@ pub data Draft is Json {
   travel_angle_deg: Angle = 10,
   work_angle_deg: Angle = 45,
   wrist: Wrist = :no_flip,
+  label: Text? = none,
 }
 
 pub fn post_seam(client: TestClient, draft: Draft = Draft {}) -> Reply {

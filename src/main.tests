@@ -123,8 +123,9 @@ test "a seam is saved with its length, replaced and deleted" {
     fields = `"fixture":"F13","process":"tig","start_x_mm":1.000,"start_y_mm":2.000,`
       + `"start_z_mm":3.000,"end_x_mm":4.000,"end_y_mm":5.000,"end_z_mm":6.000,`
       + `"travel_angle_deg":-7.500,"work_angle_deg":8.000,"wrist":"flip"`
-    expect ann.put("/seams/1", "\{{fields}}").body == "\{\"id\":1,{fields},\"length_mm\":5.196}"
-    expect ann.post("/seams", "\{{fields}}").body == "\{\"id\":2,{fields},\"length_mm\":5.196}"
+    rest = `"length_mm":5.196,"label":""`
+    expect ann.put("/seams/1", "\{{fields}}").body == "\{\"id\":1,{fields},{rest}}"
+    expect ann.post("/seams", "\{{fields}}").body == "\{\"id\":2,{fields},{rest}}"
 
     expect ann.delete("/seams/1").status() == 204
     expect ann.get("/seams/1").status() == 404 and ann.delete("/seams/1").status() == 404
@@ -217,6 +218,72 @@ test "a retry doesn't add a seam twice, even if a reply is lost" {
     _ = simulate(only: [:lost_reply], () => post_seam(retrying))
     expect post_seam(retrying).status() == 201
     expect test_db.rows("select id from seam").size == 1
+  })
+}
+
+// ## Labels
+
+test "a label is unique within its fixture, and follows the rules for names" {
+  with_programmer(ann => {
+    _ = put_fixture(ann, "F13")
+    expect post_seam(ann, Draft { label: "W10" }).text_at("label") == "W10"
+    taken = post_seam(ann, Draft { label: "W10" })
+    expect taken.status() == 409 and taken.text_at("field") == "label"
+    for draft in [Draft { label: "w10" }, Draft { label: "" }, Draft {}, Draft {}] {
+      expect post_seam(ann, draft).status() == 201
+    }
+
+    path = "/seams/{post_seam(ann, Draft { fixture: "F13", label: "W10" }).int_at("id")}"
+    expect ann.put(path, json.encode(Draft { label: "W10" })).status() == 409
+    expect ann.put(path, json.encode(Draft {})).status() == 409  // It would bring its label along.
+
+    good = json.encode(Draft { label: "W20" })
+    for label in [`"=1"`, `" "`, `"W20 "`, "\"{"7".repeat(101)}\"", "20", "null"] {
+      expect ann.post("/seams", good.replace(`"W20"`, label)).text_at("field") == "label"
+    }
+  })
+}
+
+test "a PUT keeps a label that it omits, and clears one with an empty text" {
+  with_programmer(ann => {
+    _ = post_seam(ann, Draft { label: "W10" })
+    expect ann.put("/seams/1", json.encode(Draft { process: "tig" })).text_at("label") == "W10"
+    expect ann.put("/seams/1", json.encode(Draft { label: "W20" })).text_at("label") == "W20"
+    expect listed_ids(search(ann, `label = ""`)).is_empty()
+    expect ann.put("/seams/1", json.encode(Draft { label: "" })).text_at("label") == ""
+    expect listed_ids(search(ann, `label = ""`)) == [1]
+  })
+}
+
+test "of programmers who use one label at once, only one gets it" {
+  with_programmer(ann => {
+    clients = [ann, add_programmer("bo"), admin()]
+    statuses = tasks.map_index(3, i => post_seam(clients[i], Draft { label: "W10" }).status())
+    expect statuses.sorted() == [201, 409, 409]
+  })
+}
+
+test "seams and sequences from before labels show an empty one" {
+  old_rows: [Sql] = [
+    """
+      insert into fixture values ('F12', 500);
+      insert into seam (
+        fixture, process, start_x_mm, start_y_mm, start_z_mm, end_x_mm, end_y_mm, end_z_mm,
+        travel_angle_deg, work_angle_deg, wrist)
+      select 'F12', 'mig', 0, 0, 0, 40, 0, 0, 10, 45, 'flip' from generate_series(1, 2);
+      insert into weld_sequence (id, owner_id, name, filter, sort, steps)
+      values (1, 1, 'Old', 'id = 1', '', '[\{"action":"weld","id":1,"fixture":"F12",'
+        '"process":"mig","start_x_mm":0.000,"start_y_mm":0.000,"start_z_mm":0.000,'
+        '"end_x_mm":40.000,"end_y_mm":0.000,"end_z_mm":0.000,"travel_angle_deg":10.000,'
+        '"work_angle_deg":45.000,"wrist":"flip","length_mm":40.000}]')
+      """,
+  ]
+
+  test_db.run(main, database.Migrations.steps[..12], inserts: old_rows, () => {
+    expect listed_ids(search(admin(), `label = ""`)) == [1, 2]
+    expect admin().get("/sequences/1").text_at("steps.0.label") == ""
+    row = "1,weld,flip,,1,F12,mig,0.000,0.000,0.000,40.000,0.000,0.000,10.000,45.000,40.000,"
+    expect admin().get("/sequences/1/sheet.csv").body == "{sheet_header}\r\n{row}\r\n"
   })
 }
 
@@ -540,6 +607,7 @@ test "a sheet has a row for each step, as the sequence was made" {
       travel_angle_deg: -7,
       work_angle_deg: 8.125,
       wrist: :flip,
+      label: "W1, root",
     })
 
     made = make_sequence(ann, "true", "length_mm")
@@ -550,9 +618,9 @@ test "a sheet has a row for each step, as the sequence was made" {
     expect sheet.header("content-disposition").contains("sequence-{made.int_at("id")}.csv")
     rows: List<Str> = [
       sheet_header,
-      `1,weld,flip,,2,"Träger ""7"", left",tig,-1.500,2.000,3.000,4.000,5.000,6.000,-7.000,8.125,6.946`,
-      "2,retract,no_flip,650.000,,,,,,,,,,,,",
-      "3,weld,no_flip,,1,F12,mig,0.000,0.000,0.000,40.000,0.000,0.000,10.000,45.000,40.000",
+      `1,weld,flip,,2,"Träger ""7"", left",tig,-1.500,2.000,3.000,4.000,5.000,6.000,-7.000,8.125,6.946,"W1, root"`,
+      "2,retract,no_flip,650.000,,,,,,,,,,,,,",
+      "3,weld,no_flip,,1,F12,mig,0.000,0.000,0.000,40.000,0.000,0.000,10.000,45.000,40.000,",
     ]
     expect sheet.bytes() == "{rows.join("\r\n")}\r\n".bytes
   })
@@ -570,8 +638,9 @@ test "the sheet of an empty sequence has just its header" {
 
 // Replaces a seam. That also moves its row, so that the table doesn't stay in order of id.
 fn change_any_seam(client: TestClient, edit rng: Rng, edit library: [model.Stored]) {
+  draft = model.any_draft(edit rng, library)
   edit seam = library[rng.below(library.size)]
-  seam.draft = model.any_draft(edit rng)
+  seam.draft = draft
   expect client.put("/seams/{seam.id}", json.encode(seam.draft)).status() == 200
 }
 
@@ -580,7 +649,7 @@ fn fill_library(client: TestClient, edit rng: Rng) -> List<model.Stored> {
 
   var library = List<model.Stored>()
   for _ in 0..30 {
-    draft = model.any_draft(edit rng)
+    draft = model.any_draft(edit rng, library)
     library.push(model.Stored { id: post_seam(client, draft).int_at("id"), draft })
   }
 

@@ -20,6 +20,8 @@ pub const fixtures: List<(Text, Int)> = [
 
 pub data Stored { id: Int, draft: Draft }
 
+fn Stored.label(self) -> Text { @draft.label else "" }
+
 fn pick<T: Copy>(edit rng: Rng, choices: [T]) -> T { choices[rng.below(choices.size)] }
 
 // How far a seam runs along each axis. The last four are within 0.001 mm of 40 mm, and three of
@@ -36,13 +38,18 @@ const runs: List<[Millimeters; 3]> = [
   [0.2, 0.001, 40],
 ]
 
-pub fn any_draft(edit rng: Rng) -> Draft {
+const labels: List<Text> = ["", "", "W10", "W2", "w2", "Ä1", `7 "a", b`]
+
+// Its label is one that no seam in the library has on that fixture.
+pub fn any_draft(edit rng: Rng, library: [Stored]) -> Draft {
+  fixture = pick(edit rng, fixtures).0
+  taken = library.filter(seam => seam.draft.fixture == fixture).map(seam => seam.label())
   x = pick<Coordinate>(edit rng, [-100, 0, 9, 10.5])
   y = pick<Coordinate>(edit rng, [-0.001, 20, 100])
   z = pick<Coordinate>(edit rng, [-30, 5, 119.999])
   run = pick(edit rng, runs)
   Draft {
-    fixture: pick(edit rng, fixtures).0,
+    fixture,
     process: pick<Text>(edit rng, ["mig", "MIG", "tig", "mig/mag"]),
     start_x_mm: x,
     start_y_mm: y,
@@ -53,6 +60,7 @@ pub fn any_draft(edit rng: Rng) -> Draft {
     travel_angle_deg: pick<Angle>(edit rng, [-360, -0.5, 7.125, 10]),
     work_angle_deg: pick<Angle>(edit rng, [-45, -5, 45]),
     wrist: pick(edit rng, Wrist.all),
+    label: pick(edit rng, labels.filter(label => label == "" or not taken.has(label))),
   }
 }
 
@@ -89,6 +97,7 @@ pub type Field =
   | work_angle_deg
   | wrist
   | length_mm
+  | label
   | safe_height_mm
 
 type Value = whole(Int) | thousandths(Int) | text(Text)
@@ -109,6 +118,7 @@ fn Field.of(self, stored: Stored) -> Value {
     :work_angle_deg => :thousandths(seam.work_angle_deg.units)
     :wrist => :text(seam.wrist.name)
     :length_mm => :thousandths(length(seam).units)
+    :label => :text(stored.label())
     :safe_height_mm => :thousandths(safe_height(seam).units)
   }
 }
@@ -237,7 +247,7 @@ fn any_condition(edit rng: Rng, library: [Stored], depth: Int) -> Condition {
     1 | 2 => :compare(field, pick(edit rng, Relation.all), pick(edit rng, values))
     3 => :one_of(field, [pick(edit rng, values), pick(edit rng, values)])
     4 => :search(
-      pick<Field>(edit rng, [:fixture, :process, :wrist]),
+      pick<Field>(edit rng, [:fixture, :process, :wrist, :label]),
       pick(edit rng, Search.all),
       pick(edit rng, patterns),
     )
@@ -340,7 +350,7 @@ pub fn Request.steps_json(self, library: [Stored]) -> Text {
 
 // ## Sheets
 
-pub const sheet_header: Str = "step,action,wrist,safe_height_mm,seam_id,fixture,process,start_x_mm,start_y_mm,start_z_mm,end_x_mm,end_y_mm,end_z_mm,travel_angle_deg,work_angle_deg,length_mm"
+pub const sheet_header: Str = "step,action,wrist,safe_height_mm,seam_id,fixture,process,start_x_mm,start_y_mm,start_z_mm,end_x_mm,end_y_mm,end_z_mm,travel_angle_deg,work_angle_deg,length_mm,label"
 
 fn Step.cell(self, column: Str) -> Text {
   wanted = if column == "seam_id" { "id" } else { column }

@@ -18,6 +18,7 @@ pub type Field =
   | work_angle_deg
   | wrist
   | length_mm
+  | label
   | safe_height_mm
 
 pub data Key { field: Field, is_descending: Bool }
@@ -51,6 +52,7 @@ fn Field.is_less(self, a: Selected, b: Selected) -> Bool {
     :work_angle_deg => a.seam.work_angle_deg < b.seam.work_angle_deg
     :wrist => a.seam.wrist.name < b.seam.wrist.name
     :length_mm => a.seam.length_mm < b.seam.length_mm
+    :label => a.seam.label < b.seam.label
     :safe_height_mm => a.safe_height_mm < b.safe_height_mm
   }
 }

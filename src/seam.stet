@@ -3,7 +3,7 @@ import json { Json }
 import sql { Row }
 import server/row_ids { Id }
 import ./access { Seams }
-import ./values { Angle, Coordinate, Millimeters, Name, Wrist }
+import ./values { Angle, Coordinate, Label, Millimeters, Name, Wrist }
 
 pub data Seam is Json, Row {
   id: Id<Seams>,
@@ -19,4 +19,5 @@ pub data Seam is Json, Row {
   work_angle_deg: Angle,
   wrist: Wrist,
   length_mm: Millimeters,
+  label: Label = "",  // The steps of older sequences were saved without one.
 }

@@ -39,6 +39,7 @@ fn library(caller: Programmer) -> db_query.Table {
       column("work_angle_deg", :decimal),
       column("wrist", :text),
       column("length_mm", :decimal),
+      column("label", :text),
       column("safe_height_mm", :decimal),
     ],
     rule: filters.everything(),

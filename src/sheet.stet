@@ -20,6 +20,7 @@ type Column =
   | travel_angle_deg
   | work_angle_deg
   | length_mm
+  | label
 
 // What the sheet has to say in this column, for the step with this number.
 spec fn is_right_cell(cell: [u8], column: Column, number: Int, step: Step) -> Bool {
@@ -48,6 +49,7 @@ spec fn is_right_cell(cell: [u8], column: Column, number: Int, step: Step) -> Bo
       :travel_angle_deg => spells(cell, seam.travel_angle_deg)
       :work_angle_deg => spells(cell, seam.work_angle_deg)
       :length_mm => spells(cell, seam.length_mm)
+      :label => cell == seam.label
     }
   }
 }
@@ -94,6 +96,7 @@ fn cell(column: Column, number: Int, step: Step) -> Text {
       :travel_angle_deg => seam.travel_angle_deg.text()
       :work_angle_deg => seam.work_angle_deg.text()
       :length_mm => seam.length_mm.text()
+      :label => seam.label
     }
   }
 }

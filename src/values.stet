@@ -22,6 +22,11 @@ pub type Name = Text
   where is_name(it),
     "must be 1 to 100 printable characters, begin with a letter or a digit, and not end with a space"
 
+// A seam's weld number on the drawing, or "" if it has none.
+pub type Label = Text
+  where it.is_empty() or is_name(it),
+    "must be empty, or 1 to 100 printable characters that begin with a letter or a digit and don't end with a space"
+
 fn is_name(text: Str) -> Bool {
   chars = text.char_list()
   first = chars.first() else return false

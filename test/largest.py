@@ -52,6 +52,10 @@ def make_sequence(filter, sort="", status=201):
     return json.loads(call("POST", f"/selections/{id}/sequences", status=status))
 
 
+def longest_label(number):
+    return LONGEST_NAME[:-1] + chr(0x20000 + number)
+
+
 def fill_library():
     """Adds one seam more than a sequence can have. The wrist flips at every one."""
     name = "".join(f"%{byte:02X}" for byte in LONGEST_NAME.encode())
@@ -62,7 +66,10 @@ def fill_library():
         "end_x_mm": 999_999.999, "end_y_mm": 999_999.999, "end_z_mm": 999_999.999,
         "travel_angle_deg": -359.999, "work_angle_deg": -359.999,
     }
-    seams = ({**seam, "wrist": ["flip", "no_flip"][n % 2]} for n in range(MAX_SEAMS + 1))
+    seams = (
+        {**seam, "wrist": ["flip", "no_flip"][n % 2], "label": longest_label(n)}
+        for n in range(MAX_SEAMS + 1)
+    )
     return [json.loads(call("POST", "/seams", each, 201))["id"] for each in seams]
 
 
