@@ -87,6 +87,24 @@ pub fn make_sequence(client: TestClient, filter: Str, sort: Str = "") -> Reply {
   post_sequence(client, post_selection(client, filter, sort))
 }
 
+pub fn get_changes(client: TestClient, sequence: Reply) -> Reply {
+  client.get("{sequence_path(sequence)}/changes")
+}
+
+pub fn changes_json(
+  current: Bool,
+  added: [Int] = [],
+  changed: [Int] = [],
+  removed: [Int] = [],
+) -> Text {
+  json.object()
+    .put("current", current)
+    .put("added", added)
+    .put("changed", changed)
+    .put("removed", removed)
+    .finish()
+}
+
 // A sequence's steps in short, such as "3 flip@500.000 1", where the second is a retract.
 pub fn outline(sequence: Reply) -> Text {
   var words = List<Text>()

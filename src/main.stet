@@ -24,8 +24,9 @@ import ./turns
 // Whichever route saves a sequence, its steps are the planner's, for the seams that its selection
 // picked in that same transaction.
 claim before sequences.save(_, _, selection, steps) inside db.change {
-  any sequences.select_seams(_, _, asked) returned selected {
-    asked == selection
+  any sequences.select_seams(_, _, filter, sort) returned selected {
+    filter == selection.filter
+      and sort == selection.sort
       and any planner.plan(given) returned planned { given == selected and planned == steps }
   }
 }

@@ -14,8 +14,9 @@ import server/scenarios {
 import server/test_db
 import server/two_worlds
 import ./helpers {
-  Draft, add_programmer, admin, admin_token, make_sequence, outline, post_seam, post_selection,
-  post_sequence, put_fixture, search, selection_body, selection_path, sequence_path, with_token,
+  Draft, add_programmer, admin, admin_token, changes_json, get_changes, make_sequence, outline,
+  post_seam, post_selection, post_sequence, put_fixture, search, selection_body, selection_path,
+  sequence_path, with_token,
 }
 import ./model { sheet_header }
 import ./values { Wrist }
@@ -284,6 +285,10 @@ test "seams and sequences from before labels show an empty one" {
     expect admin().get("/sequences/1").text_at("steps.0.label") == ""
     row = "1,weld,flip,,1,F12,mig,0.000,0.000,0.000,40.000,0.000,0.000,10.000,45.000,40.000,"
     expect admin().get("/sequences/1/sheet.csv").body == "{sheet_header}\r\n{row}\r\n"
+
+    expect admin().get("/sequences/1/changes").body == changes_json(true)
+    _ = admin().put("/seams/1", json.encode(Draft { wrist: :flip, label: "W10" }))
+    expect admin().get("/sequences/1/changes").body == changes_json(false, changed: [1])
   })
 }
 
@@ -634,6 +639,45 @@ test "the sheet of an empty sequence has just its header" {
   })
 }
 
+// ## Outdated sequences
+
+test "changes has the seams that a new run would add, change or remove, by rising id" {
+  with_programmer(ann => {
+    add_five_seams(ann)
+    made = make_sequence(ann, `fixture = "F12"`, "-id")
+    expect get_changes(ann, made).body == changes_json(true)
+
+    _ = post_seam(ann)
+    _ = ann.put("/seams/4", json.encode(Draft {}))
+    _ = ann.put("/seams/5", json.encode(Draft { wrist: :flip, label: "W5" }))
+    _ = ann.put("/seams/1", json.encode(Draft { end_x_mm: 100.001 }))
+    _ = ann.put("/seams/3", json.encode(Draft { fixture: "a1" }))
+    _ = ann.delete("/seams/2")
+    expect get_changes(ann, made).body == changes_json(false, [4, 6], [1, 5], [2, 3])
+    expect get_changes(admin(), made).status() == 404
+  })
+}
+
+test "a sequence is current whenever its own filter and sort give the same steps" {
+  with_programmer(ann => {
+    add_five_seams(ann)
+    selection = post_selection(ann, "id in (1, 4)", "safe_height_mm")
+    made = post_sequence(ann, selection)
+    expect outline(made) == "1 4"
+
+    // Neither its selection nor another seam matters, and it has no retract to raise.
+    _ = ann.put(selection_path(selection), selection_body("false"))
+    _ = (ann.delete("/seams/2"), put_fixture(ann, "a1", 900))
+    expect get_changes(ann, made).body == changes_json(true)
+
+    // Now only the order differs.
+    _ = put_fixture(ann, "F12", 901)
+    expect get_changes(ann, made).body == changes_json(false)
+    _ = put_fixture(ann, "F12", 900)
+    expect get_changes(ann, made).body == changes_json(true)
+  })
+}
+
 // ## Against a plain model
 
 // Replaces a seam. That also moves its row, so that the table doesn't stay in order of id.
@@ -687,6 +731,19 @@ test "sequences and their sheets match a plain model's" (seed: u32) {
   })
 }
 
+test "a sequence's changes match a plain model's" (seed: u32) {
+  set_time_limit(120s)
+  with_programmer(ann => {
+    var rng = random.new(seed), library = fill_library(ann, edit rng)
+    for _ in 0..15 {
+      (request, earlier) = (model.any_request(edit rng, library), copy library)
+      made = make_sequence(ann, request.filter(), request.sort())
+      for _ in 0..rng.below(5) { change_any_seam(ann, edit rng, edit library) }
+      expect get_changes(ann, made).body == request.changes_json(earlier, library)
+    }
+  })
+}
+
 // ## Every route
 // These tests find the routes by themselves, so they cover any that are added.
 
@@ -711,7 +768,11 @@ fn set_up_programmer(name: Str) -> Customer {
 
 test "each route keeps programmers' selections and sequences apart" {
   set_time_limit(5m)
-  access_test.run(with_server, set_up_programmer, [:shared("/fixtures/*"), :shared("/seams/*")])
+  access_test.run(with_server, set_up_programmer, [
+    :shared("/fixtures/*"),
+    :shared("/seams/*"),
+    :shared_reply("GET /sequences/:id/changes"),  // It lists seams that anyone may have changed.
+  ])
 }
 
 test "no reply to anyone else depends on a programmer's selections and sequences" {
@@ -735,6 +796,7 @@ test "no reply to anyone else depends on a programmer's selections and sequences
       _ = post_sequence(outsider, selection)
       _ = outsider.put(selection_path(selection), selection_body("true"))
       _ = outsider.get("{sequence_path(sequence)}/sheet.csv")
+      _ = get_changes(outsider, sequence)
       _ = outsider.delete(selection_path(selection))
       _ = outsider.delete(sequence_path(sequence))
     }

@@ -2,7 +2,7 @@
 // server's answers with. It calls none of the server's code. It also makes up the seams and the
 // selections to try, from few values, so that ties are common.
 import random { Rng }
-import ./helpers { Draft }
+import ./helpers { Draft, changes_json }
 import ./values { Angle, Coordinate, Millimeters, Wrist }
 
 // The names sort one way by their bytes, and another way in a dictionary. Some have characters that
@@ -346,6 +346,20 @@ pub fn Request.steps_json(self, library: [Stored]) -> Text {
   })
 
   "[{objects.join(",")}]"
+}
+
+// What a sequence that was made from one library has to say once that has become another.
+pub fn Request.changes_json(self, earlier: [Stored], library: [Stored]) -> Text {
+  made = earlier.filter(seam => @condition.holds(seam)).sorted_by(seam => seam.id)
+  fresh = library.filter(seam => @condition.holds(seam)).sorted_by(seam => seam.id)
+  changes_json(
+    @steps(earlier) == @steps(library),
+    added: fresh.filter(seam => made.all(other => other.id != seam.id)).map(seam => seam.id),
+    changed: fresh
+      .filter(seam => made.any(other => other.id == seam.id and weld(other) != weld(seam)))
+      .map(seam => seam.id),
+    removed: made.filter(seam => fresh.all(other => other.id != seam.id)).map(seam => seam.id),
+  )
 }
 
 // ## Sheets

@@ -12,6 +12,7 @@ import server/row_ids { Id }
 import server/sheets
 import server/verbs { Verbs }
 import ./access { Credential, Programmer, Sequences }
+import ./changes { Changes }
 import ./order
 import ./planner { Selected, Step }
 import ./search
@@ -28,6 +29,7 @@ pub fn add_routes(edit router: http.Router<Credential>) {
   router.with(http.Options { cpu: 2s }, group => {
     group.change("POST /selections/:id/sequences", add_sequence)
     group.read("GET /sequences/:id", show_sequence)
+    group.query("GET /sequences/:id/changes", show_changes)
     group.read("GET /sequences/:id/sheet.csv", download_sheet)
   })
 }
@@ -60,6 +62,12 @@ fn show_sequence(caller: Programmer, id: Int) -> Sequence {
   error.found(db.find<Sequence>(access.own_sequences(caller), id))
 }
 
+fn show_changes(caller: Programmer, edit tx: Tx, id: Int) -> Changes {
+  sequence = error.found(tx.find<Sequence>(access.own_sequences(caller), id))
+  fresh = planner.plan(select_seams(caller, edit tx, sequence.filter, sequence.sort))
+  changes.between(sequence.steps.value.value, fresh)
+}
+
 fn download_sheet(caller: Programmer, id: Int) -> http.Response {
   sheets.download("sequence-{id}.csv", sheet.of(show_sequence(caller, id).steps.value.value))
 }
@@ -72,7 +80,7 @@ fn add_sequence(caller: Programmer, edit tx: Tx, id: Int) -> Created<Sequence> {
   }
 
   selection = error.found(tx.find<Selection>(access.own_selections(caller), id))
-  steps = planner.plan(select_seams(caller, edit tx, selection))
+  steps = planner.plan(select_seams(caller, edit tx, selection.filter, selection.sort))
   Created(save(caller, edit tx, selection, steps))
 }
 
@@ -85,13 +93,13 @@ fn save(caller: Programmer, edit tx: Tx, selection: Selection, take steps: List<
     """))
 }
 
-// Returns all of the selection's seams, in its order. It fails rather than leave any out.
-fn select_seams(caller: Programmer, edit tx: Tx, selection: Selection) -> List<Selected> {
-  // These are all of the rows that the selection's own query returned, and no others.
+// Returns all of the filter's seams, in the sort's order. It fails rather than leave any out.
+fn select_seams(caller: Programmer, edit tx: Tx, filter: Str, sort: Str) -> List<Selected> {
+  // These are all of the rows that their own query returned, and no others.
   claim if succeeds {
-    any search.query(_, filter, sort) returned query {
-      filter == selection.filter
-        and sort == selection.sort
+    any search.query(_, given_filter, given_sort) returned query {
+      given_filter == filter
+        and given_sort == sort
         and any db_query.Query.select<Selected>(asked) returned statement {
           identical(asked, query)
             and any Tx.all<Selected>(_, sent) returned rows {
@@ -102,12 +110,12 @@ fn select_seams(caller: Programmer, edit tx: Tx, selection: Selection) -> List<S
   }
 
   claim if succeeds {
-    order.has_each_once(result) and any order.keys_of(sort) returned keys {
-      sort == selection.sort and order.is_in_order(keys, result)
+    order.has_each_once(result) and any order.keys_of(given_sort) returned keys {
+      given_sort == sort and order.is_in_order(keys, result)
     }
   }
 
-  query = search.query(caller, selection.filter, selection.sort)
+  query = search.query(caller, filter, sort)
   count = row.required(tx.one<Int>(query.select_count()))
   if count > max_seams {
     fail error.new(
@@ -118,7 +126,7 @@ fn select_seams(caller: Programmer, edit tx: Tx, selection: Selection) -> List<S
   }
 
   selected = tx.all<Selected>(query.select<Selected>())
-  order.verify(order.keys_of(selection.sort), selected)
+  order.verify(order.keys_of(sort), selected)
   selected
 }
 
