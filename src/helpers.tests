@@ -87,6 +87,10 @@ pub fn make_sequence(client: TestClient, filter: Str, sort: Str = "") -> Reply {
   post_sequence(client, post_selection(client, filter, sort))
 }
 
+pub fn get_sheet(client: TestClient, sequence: Reply, query: Str = "") -> Reply {
+  client.get("{sequence_path(sequence)}/sheet.csv{query}")
+}
+
 pub fn get_changes(client: TestClient, sequence: Reply) -> Reply {
   client.get("{sequence_path(sequence)}/changes")
 }

@@ -14,9 +14,9 @@ import server/scenarios {
 import server/test_db
 import server/two_worlds
 import ./helpers {
-  Draft, add_programmer, admin, admin_token, changes_json, get_changes, make_sequence, outline,
-  post_seam, post_selection, post_sequence, put_fixture, search, selection_body, selection_path,
-  sequence_path, with_token,
+  Draft, add_programmer, admin, admin_token, changes_json, get_changes, get_sheet, make_sequence,
+  outline, post_seam, post_selection, post_sequence, put_fixture, search, selection_body,
+  selection_path, sequence_path, with_token,
 }
 import ./model { sheet_header }
 import ./values { Wrist }
@@ -618,7 +618,7 @@ test "a sheet has a row for each step, as the sequence was made" {
     made = make_sequence(ann, "true", "length_mm")
     expect ann.delete("/seams/1").status() == 204
 
-    sheet = ann.get("{sequence_path(made)}/sheet.csv")
+    sheet = get_sheet(ann, made, "?as_made=true")
     expect sheet.header("content-type") == "text/csv; charset=utf-8"
     expect sheet.header("content-disposition").contains("sequence-{made.int_at("id")}.csv")
     rows: List<Str> = [
@@ -678,6 +678,32 @@ test "a sequence is current whenever its own filter and sort give the same steps
   })
 }
 
+test "an outdated sheet is refused unless it's asked for as it was made" {
+  with_programmer(ann => {
+    for wrist in Wrist.all { _ = post_seam(ann, Draft { wrist }) }
+    made = make_sequence(ann, "true")
+    sheet = get_sheet(ann, made).bytes()
+
+    _ = put_fixture(ann, "F12", 600)
+    for query in ["", "?as_made=false"] {
+      refused = get_sheet(ann, made, query)
+      expect refused.status() == 409 and refused.text_at("code") == "out_of_date"
+    }
+
+    expect get_sheet(ann, made, "?as_made=true").bytes() == sheet
+    expect get_sheet(admin(), made, "?as_made=true").status() == 404
+    expect ann.get(sequence_path(made)).body == made.body
+    expect listed_ids(ann.get("/sequences")) == [made.int_at("id")]
+
+    _ = put_fixture(ann, "F12", 500)
+    expect get_sheet(ann, made).bytes() == sheet
+
+    // It makes no difference how the library was changed.
+    tamper("update seam set work_angle_deg = 44.999 where id = 2")
+    expect get_sheet(ann, made).status() == 409
+  })
+}
+
 // ## Against a plain model
 
 // Replaces a seam. That also moves its row, so that the table doesn't stay in order of id.
@@ -731,7 +757,7 @@ test "sequences and their sheets match a plain model's" (seed: u32) {
   })
 }
 
-test "a sequence's changes match a plain model's" (seed: u32) {
+test "a sequence's changes, and whether its sheet is refused, match a plain model's" (seed: u32) {
   set_time_limit(120s)
   with_programmer(ann => {
     var rng = random.new(seed), library = fill_library(ann, edit rng)
@@ -740,6 +766,12 @@ test "a sequence's changes match a plain model's" (seed: u32) {
       made = make_sequence(ann, request.filter(), request.sort())
       for _ in 0..rng.below(5) { change_any_seam(ann, edit rng, edit library) }
       expect get_changes(ann, made).body == request.changes_json(earlier, library)
+      expect get_sheet(ann, made, "?as_made=true").bytes() == request.sheet(earlier).bytes
+      if request.is_current(earlier, library) {
+        expect get_sheet(ann, made).bytes() == request.sheet(library).bytes
+      } else {
+        expect get_sheet(ann, made).status() == 409
+      }
     }
   })
 }
@@ -758,6 +790,9 @@ fn set_up_programmer(name: Str) -> Customer {
     _ = programmer.put("/selections/{id}", body)
     _ = programmer.post("/selections/{id}/sequences", "")
   }
+
+  // This one stays current whatever others do to the library, so its sheet can always be tried.
+  _ = get_sheet(programmer, make_sequence(programmer, "false"))
 
   for list in ["/selections", "/sequences"] {
     _ = programmer.get("{list}?after={programmer.get("{list}?limit=1").text_at("next")}")
@@ -796,6 +831,7 @@ test "no reply to anyone else depends on a programmer's selections and sequences
       _ = post_sequence(outsider, selection)
       _ = outsider.put(selection_path(selection), selection_body("true"))
       _ = outsider.get("{sequence_path(sequence)}/sheet.csv")
+      _ = get_sheet(outsider, sequence, "?as_made=true")
       _ = get_changes(outsider, sequence)
       _ = outsider.delete(selection_path(selection))
       _ = outsider.delete(sequence_path(sequence))

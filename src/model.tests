@@ -348,12 +348,16 @@ pub fn Request.steps_json(self, library: [Stored]) -> Text {
   "[{objects.join(",")}]"
 }
 
-// What a sequence that was made from one library has to say once that has become another.
+// These two are about a sequence that was made from one library, once that has become another.
+pub fn Request.is_current(self, earlier: [Stored], library: [Stored]) -> Bool {
+  @steps(earlier) == @steps(library)
+}
+
 pub fn Request.changes_json(self, earlier: [Stored], library: [Stored]) -> Text {
   made = earlier.filter(seam => @condition.holds(seam)).sorted_by(seam => seam.id)
   fresh = library.filter(seam => @condition.holds(seam)).sorted_by(seam => seam.id)
   changes_json(
-    @steps(earlier) == @steps(library),
+    @is_current(earlier, library),
     added: fresh.filter(seam => made.all(other => other.id != seam.id)).map(seam => seam.id),
     changed: fresh
       .filter(seam => made.any(other => other.id == seam.id and weld(other) != weld(seam)))

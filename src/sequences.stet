@@ -30,7 +30,7 @@ pub fn add_routes(edit router: http.Router<Credential>) {
     group.change("POST /selections/:id/sequences", add_sequence)
     group.read("GET /sequences/:id", show_sequence)
     group.query("GET /sequences/:id/changes", show_changes)
-    group.read("GET /sequences/:id/sheet.csv", download_sheet)
+    group.query("GET /sequences/:id/sheet.csv", download_sheet)
   })
 }
 
@@ -68,8 +68,33 @@ fn show_changes(caller: Programmer, edit tx: Tx, id: Int) -> Changes {
   changes.between(sequence.steps.value.value, fresh)
 }
 
-fn download_sheet(caller: Programmer, id: Int) -> http.Response {
-  sheets.download("sequence-{id}.csv", sheet.of(show_sequence(caller, id).steps.value.value))
+data SheetOptions is http.Query { as_made: Bool = false }
+
+// This is one snapshot, so the sequence is compared with the library as it was at one moment.
+fn download_sheet(
+  caller: Programmer,
+  edit tx: Tx,
+  id: Int,
+  options: SheetOptions,
+) -> http.Response {
+  sequence = error.found(tx.find<Sequence>(access.own_sequences(caller), id))
+  if not options.as_made and not is_current(caller, edit tx, sequence) {
+    fail error.conflict(
+      "the library has changed, so make a new sequence, or ask for this one with as_made=true",
+      code: "out_of_date",
+    )
+  }
+
+  sheets.download("sequence-{id}.csv", sheet.of(sequence.steps.value.value))
+}
+
+fn is_current(caller: Programmer, edit tx: Tx, sequence: Sequence) -> Bool {
+  selected = select_seams(caller, edit tx, sequence.filter, sequence.sort) catch e {
+    if e.client_code() == "too_many_seams" { return false }
+    fail e
+  }
+
+  planner.plan(selected) == sequence.steps.value.value
 }
 
 // This is one transaction, so it sees the selection, the seams and the fixtures at one moment.

@@ -92,6 +92,23 @@ def check_largest_sequence(ids):
         assert {name: cell for name, cell in row.items() if cell} == {"step": str(number), **cells}
 
 
+def check_sequence_that_outgrows_the_limit(ids):
+    made = make_sequence(f"id != {ids[-1]}")
+    path = f"/sequences/{made['id']}"
+    no_changes = {"current": True, "added": [], "changed": [], "removed": []}
+    assert json.loads(call("GET", f"{path}/changes")) == no_changes
+    sheet = call("GET", f"{path}/sheet.csv")
+
+    seam = {**made["steps"][0], "label": ""}
+    for name in ["action", "id", "length_mm"]:
+        del seam[name]
+    extra = json.loads(call("POST", "/seams", seam, 201))["id"]
+    assert json.loads(call("GET", f"{path}/changes", status=422))["code"] == "too_many_seams"
+    assert json.loads(call("GET", f"{path}/sheet.csv", status=409))["code"] == "out_of_date"
+    assert call("GET", f"{path}/sheet.csv?as_made=true") == sheet
+    call("DELETE", f"/seams/{extra}", status=204)
+
+
 def check_retry_of_large_sequence(ids):
     def count_sequences():
         return len(json.loads(call("GET", "/sequences"))["items"])
@@ -142,6 +159,7 @@ try:
     wait_until_up()
     ids = fill_library()
     check_largest_sequence(ids)
+    check_sequence_that_outgrows_the_limit(ids)
     check_largest_selections(ids)
     check_retry_of_large_sequence(ids)
     check_slow_searches_leave_room(ids)
