@@ -124,3 +124,5 @@ pub fn outline(sequence: Reply) -> Text {
 
   words.join(" ")
 }
+
+pub const cad_header: Str = "label,process,wrist,start_x_mm,start_y_mm,start_z_mm,end_x_mm,end_y_mm,end_z_mm,travel_angle_deg,work_angle_deg"

@@ -1,0 +1,97 @@
+import ./helpers { cad_header }
+
+const row: Str = "W1,mig,flip,1,2,3,4,5,6,7,8"
+
+// A sheet's problems in short, such as "3:wrist 5:", for a fixture whose safe height is 100 mm.
+fn faults(sheet: [u8]) -> Text {
+  _ = read(sheet, "F12", 100) catch e {
+    expect e.problems.all(problem => not problem.error.is_empty())
+    return e.problems.map(problem => "{problem.line}:{problem.column}").join(" ")
+  }
+
+  ""
+}
+
+fn rows(count: Int) -> Text { List.filled_by(count, n => "{n}{row}\n").join("") }
+
+test "each column goes to its own field, however the sheet is laid out" {
+  (start, end) = (each("", "\u{feff}", "\u{feff}\r\n\n"), each("\n", "\r\n", "\n\r\n"))
+  sheet = each(
+    "{cad_header}{end}{row}",
+    "note,fixture,{cad_header},note,{end}\"a,{end}\"\"b\"\"\",\"F12\",{row},\0,{end}",
+    "{cad_header.split(',').list().reversed().join(",")}{end}8,7,6,5,4,3,2,1,flip,mig,W1{end}",
+  )
+
+  entry = Entry {
+    fixture: "F12",
+    label: "W1",
+    process: "mig",
+    wrist: :flip,
+    start_x_mm: 1,
+    start_y_mm: 2,
+    start_z_mm: 3,
+    end_x_mm: 4,
+    end_y_mm: 5,
+    end_z_mm: 6,
+    travel_angle_deg: 7,
+    work_angle_deg: 8,
+  }
+
+  expect read(start + sheet, "F12", 100) == [entry]
+}
+
+test "each bad cell is reported once, from left to right" {
+  expect faults("{cad_header}\n,=1,Flip,x,,100,1e7, 5,1e7,361,-361")
+    == cad_header.split(',').map(column => "2:{column}").join(" ")
+  expect faults(
+    "work_angle_deg,fixture,{cad_header.trim_suffix(",work_angle_deg")}\n"
+      + "400,f12,W1,mig,flop,1,2,3,4,5,6,7\n8,,W2,mig,flip,1,2,3,4,5,6,7"
+  ) == "2:work_angle_deg 2:fixture 2:wrist 3:fixture"
+}
+
+test "limits apply to the rounded numbers" {
+  (far, high, turn) = ("1000000.0004", "99.9994", "360.0004")
+  within = "W1,mig,flip,{far},-{far},{high},-{far},{far},{high},{turn},-{turn}"
+  expect faults("{cad_header}\n{within}") == ""
+  expect faults("{cad_header}\n{within.replace("4", "5")}")
+    == cad_header.split(',').list()[3..].map(column => "2:{column}").join(" ")
+}
+
+test "a repeated label is blamed on its later rows, even if the first has other problems" {
+  expect faults("{cad_header}\n{row.replace("flip", "up")}\n{row}\nw{row}\n{row}")
+    == "2:wrist 3:label 5:label"
+}
+
+test "the header's problems are on its line" {
+  expect faults(each("", "\u{feff}", "\n\n", cad_header, "{cad_header}\r\n\r\n")) == "1:"
+  expect faults("\n\n{cad_header}\n") == "3:"
+  expect faults("\n{cad_header.replace("wrist", "Wrist")}\n{row}") == "2:wrist"
+  expect faults("fixture,wrist,{cad_header.replace("label", "wrist")},fixture\n")
+    == "1:wrist 1:fixture 1:label"
+}
+
+test "checking goes on after a row with the wrong number of cells" {
+  expect faults("{cad_header}\n{row},\nW2,mig\n \n{row.replace("mig", "")}") == "2: 3: 4: 5:process"
+}
+
+test "a problem is on the line where its row begins" {
+  start = "note,{cad_header}\n\"a\n\nb\",{row.replace("mig", "")}\n\n\"c\r\nd\","
+  broken = each<List<u8>>(`W"2`, `"W2"x`, "\"W2\n", "W\r2", ['W', 0xff])
+  expect faults(concat([start, broken, row[2..], "\n"])) == "2:process 6:"
+  expect faults("\"{cad_header}\n{row}") == "1:"
+}
+
+test "only the first 100 problems are reported" {
+  found = faults("{cad_header}\n" + rows(50).replace("mig,flip,1", ",,"))
+  expect found.split(' ').count() == 100 and found.ends_with("34:start_x_mm 35:process")
+}
+
+test "a sheet can have 10,000 rows, and blank lines don't count" {
+  expect read("{cad_header}\n\n{rows(10_000)}\n", "F12", 100).size == 10_000
+  expect faults("{cad_header}\n{rows(10_001)}") == "10002:"
+}
+
+test "any bytes give rows or problems" (damage: List<u8>, at: u8) {
+  sheet = "{cad_header}\n{rows(6)}".bytes
+  _ = faults(concat([sheet[..at], damage, sheet[at..]]))
+}
