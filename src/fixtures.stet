@@ -19,7 +19,7 @@ pub fn add_routes(edit router: http.Router<Credential>) {
   router.change("DELETE /fixtures/:name*", delete_fixture)
 }
 
-data Fixture is Json, Row { name: Id<Fixtures>, safe_height_mm: Coordinate }
+pub data Fixture is Json, Row { name: Id<Fixtures>, safe_height_mm: Coordinate }
 
 fn list_fixtures(caller: Programmer, paging: owned.Wanted<100>) -> Page<Fixture> {
   db.page<Fixture>(access.fixtures(caller), "name", paging.page())
@@ -33,9 +33,14 @@ data FixtureInput is Json { safe_height_mm: Coordinate }
 
 fn put_fixture(caller: Programmer, edit tx: Tx, name: WithSlashes, input: FixtureInput) -> Fixture {
   valid_name = error.check_field("name", Name.of(name.text), "isn't a valid name")
+  save(caller, edit tx, valid_name, input.safe_height_mm)
+}
+
+// Adds the fixture, or changes its safe height.
+pub fn save(caller: Programmer, edit tx: Tx, name: Name, safe_height_mm: Coordinate) -> Fixture {
   row.required(tx.execute_one<Fixture>("""
     insert into {access.fixtures(caller)} (name, safe_height_mm)
-    values ({valid_name}, {input.safe_height_mm})
+    values ({name}, {safe_height_mm})
     on conflict (name) do update set safe_height_mm = excluded.safe_height_mm
     returning *
     """))

@@ -126,3 +126,8 @@ pub fn outline(sequence: Reply) -> Text {
 }
 
 pub const cad_header: Str = "label,process,wrist,start_x_mm,start_y_mm,start_z_mm,end_x_mm,end_y_mm,end_z_mm,travel_angle_deg,work_angle_deg"
+
+// The query begins with the fixture's name, as in "F12&dry_run=true".
+pub fn load(client: TestClient, query: Str, sheet: Str) -> Reply {
+  client.with_header("content-type", "text/csv").post("/imports?fixture={query}", sheet)
+}

@@ -15,6 +15,7 @@ import ./access { Credential, Role }
 import ./accounts
 import ./database
 import ./fixtures
+import ./imports
 import ./planner
 import ./seams
 import ./selections
@@ -61,6 +62,7 @@ fn add_routes(edit router: http.Router<Credential>) {
   accounts.add_routes(edit router)
   fixtures.add_routes(edit router)
   seams.add_routes(edit router)
+  imports.add_routes(edit router)
   selections.add_routes(edit router)
   sequences.add_routes(edit router)
   router.health("/healthz", () => true)

@@ -14,9 +14,9 @@ import server/scenarios {
 import server/test_db
 import server/two_worlds
 import ./helpers {
-  Draft, add_programmer, admin, admin_token, changes_json, get_changes, get_sheet, make_sequence,
-  outline, post_seam, post_selection, post_sequence, put_fixture, search, selection_body,
-  selection_path, sequence_path, with_token,
+  Draft, add_programmer, admin, admin_token, cad_header, changes_json, get_changes, get_sheet, load,
+  make_sequence, outline, post_seam, post_selection, post_sequence, put_fixture, search,
+  selection_body, selection_path, sequence_path, with_token,
 }
 import ./model { sheet_header }
 import ./values { Wrist }
@@ -704,6 +704,155 @@ test "an outdated sheet is refused unless it's asked for as it was made" {
   })
 }
 
+// ## Loading
+
+const sheet_a: Text = """
+  {cad_header}
+  W20,mig,flip,0,80,20,120,80,20,10,-45
+  W10,mig,no_flip,0,0,20,50,0,20,10,45
+  W30,mig,no_flip,0,160,20,30,200,20,10,45
+
+  """
+
+const sheet_b: Text = """
+  \u{feff}wrist,label,note,process,start_x_mm,start_y_mm,start_z_mm,end_x_mm,end_y_mm,end_z_mm,travel_angle_deg,work_angle_deg
+  no_flip,W10,"as before, checked",mig,-1.2E-14,0,20,50.0004,0,20,10,45
+  flip,W20,longer,mig,0,80,20,150.0005,80,20,10,-45.0005
+  flip,W40,,tig,0,240,20,0,240,99.9996,0,90
+
+  """.replace("\n", "\r\n")
+
+// A refused load's problems in short, such as "3:wrist 5:label".
+fn problems_in(refusal: Reply) -> Text {
+  expect refusal.status() == 422 and not refusal.text_at("error").is_empty()
+  words = List.filled_by(refusal.int_at("problems.size"), i => {
+    expect not refusal.text_at("problems.{i}.error").is_empty()
+    "{refusal.int_at("problems.{i}.line")}:{refusal.text_at("problems.{i}.column")}"
+  })
+
+  words.join(" ")
+}
+
+fn id_of(client: TestClient, label: Str) -> Int {
+  search(client, "fixture = \"F12\" and label = \"{label}\"").int_at("items.0.id")
+}
+
+// Every fixture and seam.
+fn library_text(client: TestClient) -> Text {
+  client.get("/fixtures").body + client.get("/seams").body
+}
+
+test "a fixture is loaded and revised, and its sequences go out of date" {
+  with_server(() => {
+    (ann, bo) = (add_programmer("ann"), add_programmer("bo"))
+
+    // A first load.
+    expect load(ann, "F12", sheet_a).status() == 404
+    first = load(ann, "F12&safe_height_mm=300", sheet_a)
+    expect first.status() == 200
+    expect first.body == `{"added":["W10","W20","W30"],"changed":[],"removed":[],"unchanged":0}`
+    (w10, w20, w30) = (id_of(ann, "W10"), id_of(ann, "W20"), id_of(ann, "W30"))
+    expect w20 < w10 < w30
+    expect load(ann, "F12", sheet_a).body == `{"added":[],"changed":[],"removed":[],"unchanged":3}`
+
+    // A sequence by label.
+    selection = post_selection(ann, `fixture = "F12"`, "label")
+    s = post_sequence(ann, selection)
+    expect outline(s) == "{w10} flip@300.000 {w20} no_flip@300.000 {w30}"
+    sheet_of_s = get_sheet(ann, s)
+    expect sheet_of_s.body.lines()[1].ends_with(",50.000,W10")
+    expect get_changes(ann, s).body == `{"current":true,"added":[],"changed":[],"removed":[]}`
+    expect get_changes(bo, s).status() == 404
+
+    // A revision.
+    expect post_seam(bo, Draft { start_z_mm: 150, end_z_mm: 150 }).status() == 201
+    unrevised = library_text(bo)
+    report = `{"added":["W40"],"changed":["W20"],"removed":["","W30"],"unchanged":1}`
+    expect load(bo, "F12&safe_height_mm=120&dry_run=true", sheet_b).body == report
+    expect library_text(bo) == unrevised
+    expect load(bo, "F12&safe_height_mm=120", sheet_b).body == report
+    expect bo.get("/fixtures/F12").json_at("safe_height_mm") == "120.000"
+    w40 = id_of(bo, "W40")
+    expect listed_ids(search(bo, "true", "label")) == [w10, w20, w40]
+    (longer, new) = (bo.get("/seams/{w20}"), bo.get("/seams/{w40}"))
+    expect longer.json_at("end_x_mm") == "150.001" and longer.json_at("work_angle_deg") == "-45.001"
+    expect new.json_at("end_z_mm") == "100.000" and new.json_at("length_mm") == "80.000"
+
+    // The old sequence.
+    expect get_changes(ann, s).body == changes_json(false, [w40], [w20], [w30])
+    expect get_sheet(ann, s).status() == 409 and get_sheet(ann, s).text_at("code") == "out_of_date"
+    expect get_sheet(ann, s, "?as_made=true").bytes() == sheet_of_s.bytes()
+
+    // Only the height.
+    t = post_sequence(ann, selection)
+    expect outline(t) == "{w10} flip@120.000 {w20} {w40}"
+    expect ann.delete(selection_path(selection)).status() == 204
+    expect get_changes(ann, t).body == changes_json(true)
+    _ = put_fixture(ann, "F12", 200)
+    expect get_changes(ann, t).body == changes_json(false) and get_sheet(ann, t).status() == 409
+    _ = put_fixture(ann, "F12", 120)
+    expect get_sheet(ann, t).status() == 200
+
+    // Too low after rounding, and several problems.
+    revised = library_text(ann)
+    bad = sheet_a
+      .replace("\nW20,mig,flip", "\n\nW20,mig,flop")
+      .replace("-45", "400")
+      .replace("W30", "W10")
+    for dry_run in ["", "&dry_run=true"] {
+      expect problems_in(load(ann, "F12&safe_height_mm=100{dry_run}", sheet_b)) == "4:end_z_mm"
+      expect problems_in(load(ann, "F12{dry_run}", bad)) == "3:wrist 3:work_angle_deg 5:label"
+      expect problems_in(load(ann, "F12{dry_run}", cad_header)) == "1:"
+    }
+
+    expect library_text(ann) == revised and get_changes(ann, t).body == changes_json(true)
+
+    // Labels one at a time.
+    expect post_seam(ann, Draft { label: "W10" }).status() == 409
+    _ = put_fixture(ann, "F13")
+    other = post_seam(ann, Draft { fixture: "F13", label: "W10" })
+    expect other.status() == 201
+    path = "/seams/{other.int_at("id")}"
+    expect ann.put(path, json.encode(Draft { fixture: "F13" })).text_at("label") == "W10"
+    _ = ann.put(path, json.encode(Draft { fixture: "F13", label: "" }))
+    expect listed_ids(search(ann, `label = ""`)) == [other.int_at("id")]
+    expect get_changes(ann, t).body == changes_json(true)
+  })
+}
+
+test "a load that's refused or only tried creates no fixture" {
+  with_server(() => {
+    empty = library_text(admin())
+    for (query, sheet, status) in [
+      ("F12&dry_run=true", sheet_a, 404),
+      ("F12", "", 404),
+      ("F12&safe_height_mm=300&dry_run=true", sheet_a, 200),
+      ("F12&safe_height_mm=20", sheet_a, 422),
+      ("F12&safe_height_mm=300.0001", sheet_a, 400),
+      ("F12&safe_height_mm=1000001", sheet_a, 400),
+      ("F12&safe_height_mm=", sheet_a, 400),
+      ("F12&safe_height_mm=300&dry_run=", sheet_a, 400),
+      ("F12&safe_height_mm=300&dry_run=maybe", sheet_a, 400),
+      ("%3DF12&safe_height_mm=300", sheet_a, 400),
+    ] {
+      expect load(admin(), query, sheet).status() == status
+    }
+
+    expect load(anonymous(), "F12&safe_height_mm=300", sheet_a).status() == 401
+    expect library_text(admin()) == empty
+  })
+}
+
+test "a sheet can have 4 MiB, and its rows are checked against the height that the fixture has" {
+  with_programmer(ann => {
+    start = "{cad_header},note\nW1,mig,flip,0,0,0,0,0,499.999,0,0,"
+    largest = start + "x".repeat((4 << 20) - start.size)
+    expect load(ann, "F12", largest + "x").status() == 413
+    expect load(ann, "F12", largest).json_at("added") == `["W1"]`
+    expect problems_in(load(ann, "F12", start.replace("499.999", "500"))) == "2:end_z_mm"
+  })
+}
+
 // ## Against a plain model
 
 // Replaces a seam. That also moves its row, so that the table doesn't stay in order of id.
@@ -784,6 +933,8 @@ fn set_up_programmer(name: Str) -> Customer {
   for fixture in ["F12", "spare"] { _ = put_fixture(programmer, fixture) }
   for wrist in Wrist.all { _ = post_seam(programmer, Draft { wrist }) }
 
+  _ = load(programmer, "loaded&safe_height_mm=300", sheet_a)
+
   body = selection_body(`fixture = "F12" and process != "{name}"`, "-length_mm", "{name}'s")
   for _ in 0..2 {
     id = programmer.post("/selections", body).int_at("id")
@@ -806,6 +957,7 @@ test "each route keeps programmers' selections and sequences apart" {
   access_test.run(with_server, set_up_programmer, [
     :shared("/fixtures/*"),
     :shared("/seams/*"),
+    :shared("/imports"),
     :shared_reply("GET /sequences/:id/changes"),  // It lists seams that anyone may have changed.
   ])
 }
@@ -837,7 +989,8 @@ test "no reply to anyone else depends on a programmer's selections and sequences
       _ = outsider.delete(sequence_path(sequence))
     }
 
-    // What her sequence welds can be deleted, as if she had none.
+    // What her sequence welds can be replaced or deleted, as if she had none.
+    for outsider in outsiders { _ = load(outsider, "spare&dry_run=true", sheet_a) }
     _ = (bo.delete("/seams/{spare_seam}"), bo.delete("/fixtures/spare"))
     for outsider in outsiders { _ = outsider.delete("/fixtures/F12") }
 
@@ -855,10 +1008,12 @@ fn every_request() -> List<(Text, Text, Text)> {
       "/fixtures/:name*" => `{"safe_height_mm":600}`
       "/seams" | "/seams/:id" => json.encode(Draft {})
       "/selections" | "/selections/:id" => selection_body("true")
+      "/imports" => sheet_a + "\n".repeat(65_536)
       else => "\{}"
     }
 
-    (method, fill_in_path(pattern, ["2"])[0], if method == "GET" { "" } else { body })
+    query = if pattern == "/imports" { "?fixture=F12" } else { "" }
+    (method, fill_in_path(pattern, ["2"])[0] + query, if method == "GET" { "" } else { body })
   })
 }
 

@@ -1,0 +1,81 @@
+// The route that loads a fixture's revision from its CAD sheet.
+import error
+import json { Json }
+import server/db { Tx }
+import server/http
+import server/row_ids
+import server/verbs { Verbs }
+import ./access { Credential, Programmer }
+import ./cad_sheet { Problem }
+import ./fixtures
+import ./revision { Report, Revision, Stored }
+import ./values { Coordinate, Name }
+
+const max_sheet_bytes = 4 << 20
+
+pub fn add_routes(edit router: http.Router<Credential>) {
+  router.with(http.Options { max_body: max_sheet_bytes, cpu: 2s }, group => {
+    group.change("POST /imports", load)
+  })
+}
+
+data Wanted { fixture: Name, safe_height_mm: Coordinate? = none, dry_run: Bool = false }
+Wanted is http.Query { null_is_none = false }
+
+data Refusal is Json { error: Literal, code: Literal, problems: List<Problem> }
+
+// A refusal is never kept for a retry.
+Refusal is row_ids.Searchable { skip problems }
+
+type Outcome = loaded(Report) | refused(Refusal)
+
+Outcome is http.Reply {
+  fn respond(take self) -> http.Response {
+    match self {
+      :loaded(report) => http.json(200, json.encode(report))
+      :refused(refusal) => http.json(422, json.encode(refusal))
+    }
+  }
+}
+
+// This is one transaction, so everyone sees the fixture as it was or as it became.
+fn load(caller: Programmer, edit tx: Tx, wanted: Wanted, sheet: http.Body) -> Outcome {
+  safe_height_mm = wanted.safe_height_mm else error.found(
+    tx.one<Coordinate>(
+      "select safe_height_mm from {access.fixtures(caller)} where name = {wanted.fixture}"
+    )
+  )
+
+  entries = cad_sheet.read(sheet.bytes, wanted.fixture, safe_height_mm) catch e {
+    return :refused(Refusal {
+      error: "the sheet has problems",
+      code: "bad_sheet",
+      problems: e.problems,
+    })
+  }
+
+  stored = tx.all<Stored>("select * from {access.seams(caller)} where fixture = {wanted.fixture}")
+  planned = revision.between(stored, entries)
+  if not wanted.dry_run {
+    _ = fixtures.save(caller, edit tx, wanted.fixture, safe_height_mm)
+    apply(caller, edit tx, planned)
+  }
+
+  :loaded(planned.report())
+}
+
+// The safe height is only checked at the commit, so it and the seams may change in any order.
+fn apply(caller: Programmer, edit tx: Tx, planned: Revision) {
+  removed_ids = planned.removed.map(seam => seam.id)
+  tx.execute("delete from {access.seams(caller)} where id = any({removed_ids})")
+
+  // A changed row meets its seam, which keeps its id. If an added one meets a seam that someone has
+  // just given its label, the transaction runs again.
+  _ = tx.insert_all(access.seams(caller), planned.added + planned.changed, on_conflict: """
+    (fixture, label) where label <> '' do update set
+      process = excluded.process, wrist = excluded.wrist,
+      start_x_mm = excluded.start_x_mm, start_y_mm = excluded.start_y_mm, start_z_mm = excluded.start_z_mm,
+      end_x_mm = excluded.end_x_mm, end_y_mm = excluded.end_y_mm, end_z_mm = excluded.end_z_mm,
+      travel_angle_deg = excluded.travel_angle_deg, work_angle_deg = excluded.work_angle_deg
+    """)
+}

@@ -1,0 +1,51 @@
+// What has to change for a fixture's seams to become a CAD sheet's rows. It uses no database.
+import json { Json }
+import sql { Row }
+import server/row_ids
+import ./cad_sheet { Entry }
+
+// A seam that the fixture has now.
+pub data Stored is Row { id: Int, entry: Entry }
+
+pub data Revision {
+  added: List<Entry>,  // in the order of their rows
+  changed: List<Entry>,
+  removed: List<Stored>,
+  unchanged: Int,
+}
+
+// Every row has a label, so a seam without one is always removed.
+pub fn between(stored: [Stored], entries: [Entry]) -> Revision {
+  before = Map.of(stored, seam => (seam.entry.label, seam.entry))
+  labels = Set.of(entries.map(entry => entry.label))
+  Revision {
+    added: entries.filter(entry => not before.has(entry.label)),
+    changed: entries.filter(entry => before.get(entry.label) is some(was) and was != entry),
+    removed: stored.filter(seam => not labels.has(seam.entry.label)),
+    unchanged: entries.count(entry => before.get(entry.label) == some(entry)),
+  }
+}
+
+// The lists have labels, in byte order.
+pub data Report is Json {
+  added: List<Text>,
+  changed: List<Text>,
+  removed: List<Text>,
+  unchanged: Int,
+}
+
+// It's a record of what one load did, so a retry gets it even if those seams have since gone.
+pub Report is row_ids.Searchable {
+  skip added
+  skip changed
+  skip removed
+}
+
+pub fn Revision.report(self) -> Report {
+  Report {
+    added: @added.map(entry => entry.label).sorted(),
+    changed: @changed.map(entry => entry.label).sorted(),
+    removed: @removed.map(seam => seam.entry.label).sorted(),
+    unchanged: @unchanged,
+  }
+}
