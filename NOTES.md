@@ -34,7 +34,8 @@ None. The owner has settled the earlier ones, and their answers are at the end.
 - A selection of more than 10,000 seams gets 422, and is never cut short. A request's body can have
   64 KiB, apart from a load's.
 - Each copy of the server runs four of an account's requests at a time. The rest wait their turn,
-  and get 429 `busy` after 20 s.
+  and get 429 `busy` after 20 s. A load holds its turn while its sheet arrives, so at most three of
+  the four are loads.
 - Positions are in the cell's frame, with z up, and within 1,000,000 mm of its origin. Angles are
   from -360 to 360 degrees. A number with more than three decimal places is refused, not rounded,
   except in a CAD sheet's cells. So a load's `safe_height_mm` isn't rounded.

@@ -1055,6 +1055,22 @@ test "whichever route a programmer keeps busy, others are served at once and not
   })
 }
 
+test "a load waits 20 s in all for its turn" {
+  with_programmer(ann => {
+    while_tables_are_locked(22s, () => {
+      statuses = tasks.map_index(8, i => {
+        if i < 4 { return post_selection(ann, "true").status() }
+        wait(if i < 7 { 100ms } else { 1s })
+        load(ann, "F12", sheet_a).status()
+      })
+
+      expect statuses == [201, 201, 201, 201, 429, 429, 429, 429]
+    })
+
+    expect ann.get("/seams").int_at("items.size") == 0
+  })
+}
+
 test "a request that has waited 20 s for its turn is refused, and isn't done later" {
   with_programmer(ann => {
     while_tables_are_locked(22s, () => {
@@ -1076,6 +1092,33 @@ test "requests whose bodies are slow to arrive don't use up a programmer's turns
         expect ann.with_timeout(1s).get("/seams").end is :status(200)
       }
     })
+  })
+}
+
+test "large sheets that are slow to arrive leave a programmer a turn" {
+  with_programmer(ann => {
+    _ = tasks.map_index(9, i => {
+      if i < 8 {
+        expect load(ann.with_slow_body(10s), "F12", sheet_a + "\n".repeat(100_000)).status() == 200
+      } else {
+        wait(1s)
+        expect ann.with_timeout(1s).get("/seams").end is :status(200)
+      }
+    })
+  })
+}
+
+test "a load whose token is ended while its sheet arrives is refused" {
+  with_programmer(ann => {
+    (late, _) = tasks.all(
+      () => load(ann.with_slow_body(2s), "F12", sheet_a + "\n".repeat(100_000)),
+      () => {
+        wait(1s)
+        admin().post("/accounts/2/token", "")
+      },
+    )
+
+    expect late.status() == 401 and admin().get("/seams").int_at("items.size") == 0
   })
 }
 

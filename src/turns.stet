@@ -26,11 +26,26 @@ pub TakeTurns is http.Order<Credential> {
 
     // A body that trickles in mustn't hold a turn.
     arrived.read_body(steps, @max_body)
-    slots.run_when_free(
-      caller.account_id,
-      () => max_running_each,
-      max_wait,
-      () => arrived.run(steps, route),
-    ) else fail error.new(429, "too many of your requests are still running", code: "busy")
+    if arrived.pattern(route) != "/imports" {
+      return in_turn(caller.account_id, max_running_each, max_wait, () => arrived.run(steps, route))
+    }
+
+    // But a route with a larger limit only reads its body as it runs, so loads leave one turn free.
+    // A larger limit for the whole server would let anyone send that much to /healthz.
+    deadline = Clock.monotonic() + max_wait
+    in_turn("{caller.account_id} loads", max_running_each - 1, max_wait, () => {
+      wait = deadline - Clock.monotonic()
+      in_turn(caller.account_id, max_running_each, wait, () => arrived.run(steps, route))
+    })
   }
+}
+
+fn in_turn(
+  queue: Str,
+  max_running: Int,
+  wait: Duration,
+  run: fn() -> http.Response fails error.Error,
+) -> http.Response {
+  slots.run_when_free(queue, () => max_running, wait, run)
+    else fail error.new(429, "too many of your requests are still running", code: "busy")
 }
