@@ -45,7 +45,7 @@ None. The owner has settled the earlier ones, and their answers are at the end.
   seams (409). A write that would leave a seam at or above its fixture's safe height gets 409.
 - A name has 1 to 100 printable characters, begins with a letter or a digit, and doesn't end with a
   space. In a path, a slash in a fixture's name is written `%2F`. A fixture's name with `.` or `..`
-  as a whole part after a slash is refused, by a load too.
+  as a whole part, between slashes, backslashes or semicolons, is refused, by a load too.
 - Any programmer may change any fixture or seam, and the last write wins.
 - Deleting a selection, a seam or a fixture leaves the sequences that were made from it.
 - A new selection or sequence gets a random id of up to 15 digits. Selections are listed oldest

@@ -19,7 +19,16 @@ pub fn add_routes(edit router: http.Router<Credential>) {
   })
 }
 
-data Wanted { fixture: Name, safe_height_mm: Coordinate? = none, dry_run: Bool = false }
+const separators = ascii_set(`/\;`)
+
+// The server refuses these in a path, so no other route could show or delete such a fixture.
+fn has_dots_as_a_part(name: Str) -> Bool {
+  name.split_in(separators).any(part => part is "." | "..")
+}
+
+type FixtureName = Name where not has_dots_as_a_part(it), "can't have . or .. as a whole part of it"
+
+data Wanted { fixture: FixtureName, safe_height_mm: Coordinate? = none, dry_run: Bool = false }
 Wanted is http.Query { null_is_none = false }
 
 data Refusal is Json { error: Literal, code: Literal, problems: List<Problem> }

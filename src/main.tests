@@ -843,6 +843,19 @@ test "a load that's refused or only tried creates no fixture" {
   })
 }
 
+test "a load accepts just the fixture names that a path does" {
+  with_server(() => {
+    parts: List<Str> = ["", "/", `\`, ";", ".", "..", "b", "?", "%2e"]
+    for first in parts[..4] {
+      for (second, third) in parts.flat_map(a => parts.map(b => (a, b))) {
+        name = "a{first}{second}{third}"
+        tried = load(admin(), "{name.percent_encode()}&safe_height_mm=300&dry_run=true", sheet_a)
+        expect (copy name, tried.status()) == (copy name, put_fixture(admin(), name).status())
+      }
+    }
+  })
+}
+
 test "a sheet can have 4 MiB, and its rows are checked against the height that the fixture has" {
   with_programmer(ann => {
     start = "{cad_header},note\nW1,mig,flip,0,0,0,0,0,499.999,0,0,"
