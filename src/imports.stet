@@ -65,7 +65,9 @@ fn load(caller: Programmer, edit tx: Tx, wanted: Wanted, sheet: http.Body) -> Ou
 
   stored = tx.all<Stored>("select * from {access.seams(caller)} where fixture = {wanted.fixture}")
   planned = revision.between(stored, entries)
-  if not wanted.dry_run {
+  if wanted.dry_run {
+    tx.rollback()  // so that not even its idempotency key is saved
+  } else {
     _ = fixtures.save(caller, edit tx, wanted.fixture, safe_height_mm)
     apply(caller, edit tx, planned)
   }

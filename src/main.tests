@@ -866,6 +866,112 @@ test "a sheet can have 4 MiB, and its rows are checked against the height that t
   })
 }
 
+// ## Loads that overlap or fail
+
+const query_a: Str = "F12&safe_height_mm=300"
+const query_b: Str = "F12&safe_height_mm=120"
+
+// A sequence's steps without their ids, which tell the two revisions apart.
+fn revision_in(sequence: Reply) -> Text {
+  words = json.parse(sequence.body).at("steps").items().map(step => {
+    if step.at("action").text() == "retract" { return "{step.at("safe_height_mm").json()}" }
+    "{step.at("label").text()}:{step.at("length_mm").json()}"
+  })
+
+  words.join(" ")
+}
+
+const revision_a: Str = "W10:50.000 300.000 W20:120.000 300.000 W30:50.000"
+const revision_b: Str = "W10:50.000 120.000 W20:150.001 W40:80.000"
+
+test "no sequence mixes two revisions while programmers load them at once" {
+  set_time_limit(120s)
+  with_programmer(ann => {
+    (bo, cy) = (add_programmer("bo"), add_programmer("cy"))
+    _ = load(ann, query_a, sheet_a)
+    selection = post_selection(ann, "true", "label")
+    first = post_sequence(ann, selection)
+    first_sheet = get_sheet(ann, first).bytes()
+
+    _ = tasks.map_index(
+      4,
+      i => for _ in 0..8 {
+        match i {
+          0 => expect load(bo, query_b, sheet_b).status() == 200
+          1 => expect load(cy, query_a, sheet_a).status() == 200
+          2 => expect [revision_a, revision_b].has(revision_in(post_sequence(ann, selection)))
+          else => {
+            sheet = get_sheet(ann, first)
+            expect sheet.status() == 409 or sheet.bytes() == first_sheet
+          }
+        }
+      },
+    )
+
+    expect [revision_a, revision_b].has(revision_in(post_sequence(ann, selection)))
+  })
+}
+
+test "of two first loads at once, the later one revises the earlier" {
+  with_server(() => {
+    (ann, bo) = (add_programmer("ann"), add_programmer("bo"))
+    (a, b) = tasks.all(() => load(ann, query_a, sheet_a), () => load(bo, query_b, sheet_b))
+    expect (a.int_at("unchanged"), b.int_at("unchanged")) is (0, 1) | (1, 0)
+    expect revision_in(make_sequence(ann, "true", "label"))
+      == if a.int_at("unchanged") == 1 { revision_a } else { revision_b }
+  })
+}
+
+test "a load isn't refused because a seam is given one of its labels at the same time" {
+  with_programmer(ann => {
+    bo = add_programmer("bo")
+    delay = Duration.from_ms(each(0..4))
+    (loaded, posted) = tasks.all(
+      () => load(ann, query_a, sheet_a),
+      () => {
+        wait(delay)
+        post_seam(bo, Draft { label: "W10" })
+      },
+    )
+
+    expect (posted.status(), loaded.int_at("changed.size")) is (201, 1) | (409, 0)
+    expect revision_in(make_sequence(ann, "true", "label")) == revision_a
+  })
+}
+
+test "a load that the database refuses partway leaves nothing behind" {
+  with_programmer(ann => {
+    _ = load(ann, query_a, sheet_a)
+    unrevised = library_text(ann)
+    tamper("alter table seam add check (label <> 'W40')")
+    expect load(ann, query_b, sheet_b).status() == 400
+    expect library_text(ann) == unrevised
+  })
+}
+
+test "a load is whole or not done after a crash or a lost reply, and a retry gets its report" {
+  set_time_limit(120s)
+  with_programmer(ann => {
+    _ = load(ann, query_a, sheet_a)
+    retrying = ann.with_header("idempotency-key", "k")
+    _ = simulate(only: [:crash, :lost_reply], () => load(retrying, query_b, sheet_b))
+    expect [revision_a, revision_b].has(revision_in(make_sequence(ann, "true", "label")))
+
+    report = `{"added":["W40"],"changed":["W20"],"removed":["W30"],"unchanged":1}`
+    expect load(retrying, query_b, sheet_b).body == report
+    expect revision_in(make_sequence(ann, "true", "label")) == revision_b
+  })
+}
+
+test "a dry run or a bad sheet doesn't use up an idempotency key" {
+  with_programmer(ann => {
+    retrying = ann.with_header("idempotency-key", "k")
+    expect load(retrying, "F12", cad_header).status() == 422
+    tried = load(retrying, "F12&dry_run=true", sheet_a)
+    expect tried.status() == 200 and load(retrying, "F12", sheet_a).body == tried.body
+  })
+}
+
 // ## Against a plain model
 
 // Replaces a seam. That also moves its row, so that the table doesn't stay in order of id.
@@ -934,6 +1040,45 @@ test "a sequence's changes, and whether its sheet is refused, match a plain mode
       } else {
         expect get_sheet(ann, made).status() == 409
       }
+    }
+  })
+}
+
+// What the library has to be after a load. Only the new seams' ids are taken from the server.
+fn after_load(client: TestClient, rows: [Draft], library: [model.Stored]) -> List<model.Stored> {
+  newest = library.map(seam => seam.id).max() else 0
+  var new_ids = listed_ids(search(client, "id > {newest}", "-id"))
+  var loaded = library.filter(seam => seam.draft.fixture != rows[0].fixture)
+  for draft in rows {
+    id = library.first_where(seam => model.is_for(draft, seam))?.id
+      else new_ids.pop()
+      else panic("a new row has no seam")
+    loaded.push(model.Stored { id, draft })
+  }
+
+  loaded
+}
+
+test "loads, and what they do to sequences, match a plain model's" (seed: u32) {
+  set_time_limit(120s)
+  with_programmer(ann => {
+    var rng = random.new(seed), library = fill_library(ann, edit rng)
+    for _ in 0..10 {
+      (request, earlier) = (model.any_request(edit rng, library), copy library)
+      made = make_sequence(ann, request.filter(), request.sort())
+
+      fixture = model.fixtures[rng.below(model.fixtures.size)].0
+      rows = model.any_revision(edit rng, fixture, library)
+      (query, sheet) = (fixture.percent_encode(), model.cad_sheet(edit rng, rows))
+      expect load(ann, "{query}&dry_run=true", sheet).body == model.load_report(rows, library)
+      expect load(ann, query, sheet).body == model.load_report(rows, library)
+      library = after_load(ann, rows, library)
+      compare_with_model(ann, model.every_seam(), library)
+      expect get_changes(ann, made).body == request.changes_json(earlier, library)
+
+      loaded = library_text(ann)
+      expect load(ann, query, sheet).int_at("unchanged") == rows.size
+      expect library_text(ann) == loaded
     }
   })
 }

@@ -1,8 +1,9 @@
 // A slow and obvious sequencer, written from the words of SPEC.md and NOTES.md, to compare the
 // server's answers with. It calls none of the server's code. It also makes up the seams and the
 // selections to try, from few values, so that ties are common.
+import json
 import random { Rng }
-import ./helpers { Draft, changes_json }
+import ./helpers { Draft, cad_header, changes_json }
 import ./values { Angle, Coordinate, Millimeters, Wrist }
 
 // The names sort one way by their bytes, and another way in a dictionary. Some have characters that
@@ -20,7 +21,7 @@ pub const fixtures: List<(Text, Int)> = [
 
 pub data Stored { id: Int, draft: Draft }
 
-fn Stored.label(self) -> Text { @draft.label else "" }
+pub fn Stored.label(self) -> Text { @draft.label else "" }
 
 fn pick<T: Copy>(edit rng: Rng, choices: [T]) -> T { choices[rng.below(choices.size)] }
 
@@ -268,6 +269,8 @@ fn any_condition(edit rng: Rng, library: [Stored], depth: Int) -> Condition {
 data SortKey { field: Field, is_descending: Bool }
 pub type Request { condition: Condition = :anything, keys: List<SortKey> = [] }
 
+pub fn every_seam() -> Request { Request {} }
+
 pub fn any_request(edit rng: Rng, library: [Stored]) -> Request {
   var request = Request { condition: any_condition(edit rng, library, depth: 2) }
   for _ in 0..rng.below(4) {
@@ -386,4 +389,71 @@ pub fn Request.sheet(self, library: [Stored]) -> Text {
   }
 
   sheet
+}
+
+// ## Loads
+
+// A revision of a fixture. Some of its rows are seams that it has, as they are or slightly altered.
+pub fn any_revision(edit rng: Rng, fixture: Str, library: [Stored]) -> List<Draft> {
+  var rows = List<Draft>()
+  for label in labels.filter(label => label != "") {
+    if rng.below(3) == 0 and not rows.is_empty() { continue }
+    var row = Draft { ..any_draft(edit rng, library), fixture, label }
+    if library.first_where(seam => is_for(row, seam)) is some(seam) and rng.below(4) > 0 {
+      row = seam.draft
+      match rng.below(16) {
+        0 => row.process += "x"
+        1 => row.wrist = if row.wrist == :flip { :no_flip } else { :flip }
+        2 => row.start_x_mm += 0.001
+        3 => row.start_y_mm += 0.001
+        4 => row.start_z_mm += 0.001
+        5 => row.end_x_mm += 0.001
+        6 => row.end_y_mm += 0.001
+        7 => row.end_z_mm += 0.001
+        8 => row.travel_angle_deg += 0.001
+        9 => row.work_angle_deg += 0.001
+        else => {}
+      }
+    }
+
+    rows.push(row)
+  }
+
+  rng.shuffle(edit rows)
+  rows
+}
+
+pub fn is_for(row: Draft, seam: Stored) -> Bool {
+  row.fixture == seam.draft.fixture and row.label == seam.label()
+}
+
+// Its columns are in any order.
+pub fn cad_sheet(edit rng: Rng, rows: [Draft]) -> Text {
+  var columns = "fixture,{cad_header}".split(',').map(name => copy name)
+  rng.shuffle(edit columns)
+  lines = rows.map(draft => columns.map(name => weld(Stored { id: 0, draft }).cell(name)).join(","))
+  "{columns.join(",")}\n{lines.join("\n")}"
+}
+
+pub fn load_report(rows: [Draft], library: [Stored]) -> Text {
+  var added = List<Text>(), changed = List<Text>(), removed = List<Text>(), unchanged = 0
+  for row in rows {
+    match library.first_where(seam => is_for(row, seam)) {
+      none => added.push(row.label else "")
+      some(seam) => if seam.draft == row { unchanged += 1 } else { changed.push(seam.label()) }
+    }
+  }
+
+  for seam in library {
+    if seam.draft.fixture == rows[0].fixture and not rows.any(row => is_for(row, seam)) {
+      removed.push(seam.label())
+    }
+  }
+
+  json.object()
+    .put("added", added.sorted())
+    .put("changed", changed.sorted())
+    .put("removed", removed.sorted())
+    .put("unchanged", unchanged)
+    .finish()
 }
