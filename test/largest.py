@@ -1,5 +1,6 @@
 #!/usr/bin/env python3
 """Runs the largest sequence that's allowed, and the largest selections, through the built server."""
+import contextlib
 import csv
 import http.client
 import io
@@ -152,17 +153,24 @@ def check_slow_searches_leave_room(ids):
         search.close()
 
 
-server = subprocess.Popen(
-    [os.environ["PROGRAM"]], env={**os.environ, "ADMIN_TOKEN": TOKEN}, stderr=open("log", "w")
-)
-try:
-    wait_until_up()
-    ids = fill_library()
-    check_largest_sequence(ids)
-    check_sequence_that_outgrows_the_limit(ids)
-    check_largest_selections(ids)
-    check_retry_of_large_sequence(ids)
-    check_slow_searches_leave_room(ids)
-finally:
-    server.terminate()
-    server.wait()
+@contextlib.contextmanager
+def running_server():
+    server = subprocess.Popen(
+        [os.environ["PROGRAM"]], env={**os.environ, "ADMIN_TOKEN": TOKEN}, stderr=open("log", "w")
+    )
+    try:
+        wait_until_up()
+        yield
+    finally:
+        server.terminate()
+        server.wait()
+
+
+if __name__ == "__main__":
+    with running_server():
+        ids = fill_library()
+        check_largest_sequence(ids)
+        check_sequence_that_outgrows_the_limit(ids)
+        check_largest_selections(ids)
+        check_retry_of_large_sequence(ids)
+        check_slow_searches_leave_room(ids)
