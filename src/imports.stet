@@ -68,6 +68,8 @@ fn load(caller: Programmer, edit tx: Tx, wanted: Wanted, sheet: http.Body) -> Ou
   if wanted.dry_run {
     tx.rollback()  // so that not even its idempotency key is saved
   } else {
+    // It's saved even if its height stays. Each write to a seam reads its fixture, so one that
+    // overlaps this load conflicts with it, and one of the two runs again.
     _ = fixtures.save(caller, edit tx, wanted.fixture, safe_height_mm)
     apply(caller, edit tx, planned)
   }
@@ -80,8 +82,7 @@ fn apply(caller: Programmer, edit tx: Tx, planned: Revision) {
   removed_ids = planned.removed.map(seam => seam.id)
   tx.execute("delete from {access.seams(caller)} where id = any({removed_ids})")
 
-  // A changed row meets its seam, which keeps its id. If an added one meets a seam that someone has
-  // just given its label, the transaction runs again.
+  // A changed row meets the seam that has its label, which keeps its id.
   _ = tx.insert_all(access.seams(caller), planned.added + planned.changed, on_conflict: """
     (fixture, label) where label <> '' do update set
       process = excluded.process, wrist = excluded.wrist,

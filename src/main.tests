@@ -939,6 +939,42 @@ test "a load isn't refused because a seam is given one of its labels at the same
   })
 }
 
+test "a load starts again if a seam that it would update goes or is relabelled meanwhile" {
+  with_programmer(ann => {
+    bo = add_programmer("bo")
+    _ = load(ann, query_a, sheet_a)
+    (path, is_deleted) = ("/seams/{id_of(ann, "W20")}", each(true, false))
+
+    // In a small table Postgres would see a conflict anyway, as the rows share their index pages.
+    _ = put_fixture(ann, "other")
+    tamper("""
+      insert into seam (
+        fixture, process, start_x_mm, start_y_mm, start_z_mm, end_x_mm, end_y_mm, end_z_mm,
+        travel_angle_deg, work_angle_deg, wrist)
+      select 'other', 'mig', 0, 0, 0, 40, 0, 0, 10, 45, 'flip' from generate_series(1, 2000)
+      """)
+
+    // The load reads the seams, and then has to wait to save the fixture.
+    while_locked("lock table fixture in share mode", 1s, () => {
+      (loaded, _) = tasks.all(
+        () => load(ann, query_b, sheet_b),
+        () => {
+          wait(200ms)
+          if is_deleted {
+            expect bo.delete(path).status() == 204
+          } else {
+            expect bo.put(path, json.encode(Draft { label: "W21" })).status() == 200
+          }
+        },
+      )
+
+      expect loaded.json_at("added") == `["W20","W40"]` and loaded.json_at("changed") == "[]"
+    })
+
+    expect revision_in(make_sequence(ann, `fixture = "F12"`, "label")) == revision_b
+  })
+}
+
 test "a load that the database refuses partway leaves nothing behind" {
   with_programmer(ann => {
     _ = load(ann, query_a, sheet_a)
@@ -1177,10 +1213,14 @@ fn every_request() -> List<(Text, Text, Text)> {
 
 // A statement takes none of a test's time, so a lock stands in for a slow one.
 fn while_tables_are_locked(time: Duration, scene: fn()) {
+  while_locked("lock table fixture, seam, selection, weld_sequence", time, scene)
+}
+
+fn while_locked(lock: sql.Statement, time: Duration, scene: fn()) {
   with db.Pool = db.new_pool(), db.Db = test_db.of_scene() {
     _ = tasks.all(
       () => db.transaction_no_retry(tx => {
-        _ = tx.execute_and_count("lock table fixture, seam, selection, weld_sequence")
+        _ = tx.execute_and_count(lock)
         for _ in 0..time.seconds() {
           _ = tasks.sleep(1s)
           _ = tx.one<Int>("select 1")  // The database would end an idle transaction.
