@@ -1,7 +1,7 @@
 // The route that loads a fixture's revision from its CAD sheet.
 import error
 import json { Json }
-import server/db { Tx }
+import server/db { Db, Tx }
 import server/http
 import server/row_ids
 import server/verbs { Verbs }
@@ -49,6 +49,9 @@ Outcome is http.Reply {
 
 // This is one transaction, so everyone sees the fixture as it was or as it became.
 fn load(caller: Programmer, edit tx: Tx, wanted: Wanted, sheet: http.Body) -> Outcome {
+  // A dry run or a bad sheet writes nothing.
+  claim before Db.write() { not wanted.dry_run and cad_sheet.read returned _ }
+
   safe_height_mm = wanted.safe_height_mm else error.found(
     tx.one<Coordinate>(
       "select safe_height_mm from {access.fixtures(caller)} where name = {wanted.fixture}"

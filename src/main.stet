@@ -20,6 +20,7 @@ import ./planner
 import ./seams
 import ./selections
 import ./sequences
+import ./sheet
 import ./turns
 
 // Whichever route saves a sequence, its steps are the planner's, for the seams that its selection
@@ -39,6 +40,9 @@ claim never uses tables.OfMember.writable except [
   access.own_selections,
   access.own_sequences_to_write,
 ]
+
+// No other route makes a sheet, so none skips the check that its sequence is current.
+claim never uses sheet.of except [sequences.download_sheet]
 
 // Every route that reaches selections or sequences asks for the rows of its own caller.
 claim before tables.OfMember.writable(member, _) inside http.run_route {

@@ -77,6 +77,20 @@ fn download_sheet(
   id: Int,
   options: SheetOptions,
 ) -> http.Response {
+  // A sheet has the saved steps. Unless it's asked for as made, they're also the plan for the seams
+  // that the sequence's own filter and sort have just picked.
+  claim before sheet.of(steps) {
+    any Tx.find<Sequence>(_, _, _) returned found {
+      found is some(saved)
+        and steps == saved.steps.value.value
+        and (options.as_made or any select_seams(_, _, filter, sort) returned selected {
+          filter == saved.filter
+            and sort == saved.sort
+            and any planner.plan(given) returned planned { given == selected and planned == steps }
+        })
+    }
+  }
+
   sequence = error.found(tx.find<Sequence>(access.own_sequences(caller), id))
   if not options.as_made and not is_current(caller, edit tx, sequence) {
     fail error.conflict(
