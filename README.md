@@ -3,7 +3,8 @@
 An HTTP service for welding robot programmers. It keeps a library of each fixture's seams in
 Postgres. A programmer saves a selection of seams with a sort order, and asks for a sequence: those
 seams in order, with a retract to a safe height wherever the wrist has to flip. The sequence can be
-downloaded as a CSV sheet.
+downloaded as a CSV sheet, for as long as it's current. A fixture's seams can be entered one by one,
+or loaded from its CAD sheet.
 
 ## Running it
 
@@ -47,10 +48,10 @@ new token for account 1, since one that was issued for that account outlasts the
 The sheet has a row for each step. A retract's row says how high the torch rises, and which
 configuration the wrist turns to there.
 
-    step,action,wrist,safe_height_mm,seam_id,fixture,process,start_x_mm,start_y_mm,start_z_mm,end_x_mm,end_y_mm,end_z_mm,travel_angle_deg,work_angle_deg,length_mm
-    1,weld,flip,,2,F12,mig,0.000,80.000,20.000,120.000,80.000,20.000,10.000,-45.000,120.000
-    2,retract,no_flip,300.000,,,,,,,,,,,,
-    3,weld,no_flip,,1,F12,mig,0.000,0.000,20.000,50.000,0.000,20.000,10.000,45.000,50.000
+    step,action,wrist,safe_height_mm,seam_id,fixture,process,start_x_mm,start_y_mm,start_z_mm,end_x_mm,end_y_mm,end_z_mm,travel_angle_deg,work_angle_deg,length_mm,label
+    1,weld,flip,,2,F12,mig,0.000,80.000,20.000,120.000,80.000,20.000,10.000,-45.000,120.000,
+    2,retract,no_flip,300.000,,,,,,,,,,,,,
+    3,weld,no_flip,,1,F12,mig,0.000,0.000,20.000,50.000,0.000,20.000,10.000,45.000,50.000,
 
 ## Routes
 
@@ -62,24 +63,67 @@ All programmers share the fixtures and seams. Selections and sequences are their
 | `POST /accounts/:id/token` | Returns a new token for the account, and ends the last one that it returned. For admins |
 | `GET /fixtures` | Lists the fixtures |
 | `PUT`, `GET`, `DELETE /fixtures/:name` | Saves, shows or deletes a fixture, which has a `safe_height_mm` |
-| `POST /seams` | Adds a seam, from all of the fields in the example |
+| `POST /seams` | Adds a seam, from all of the fields in the example and an optional `label` |
 | `GET /seams?filter=…&sort=…` | Lists the seams. Use it to try a selection |
 | `GET`, `PUT`, `DELETE /seams/:id` | Shows, replaces or deletes a seam |
+| `POST /imports?fixture=…` | Makes a fixture's seams those of a CAD sheet |
 | `POST`, `GET /selections` | Saves a selection, from a `name`, a `filter` and an optional `sort`, or lists them |
 | `GET`, `PUT`, `DELETE /selections/:id` | Shows, replaces or deletes a selection |
 | `POST /selections/:id/sequences` | Makes a sequence from the library as it is now, and keeps it |
 | `GET /sequences` | Lists the sequences, newest first, without their steps |
 | `GET`, `DELETE /sequences/:id` | Shows or deletes a sequence |
-| `GET /sequences/:id/sheet.csv` | Downloads a sequence |
+| `GET /sequences/:id/changes` | Says whether a sequence is current, and which seams differ |
+| `GET /sequences/:id/sheet.csv` | Downloads a sequence, unless it's outdated |
 | `GET /healthz` | Says whether the server is up. It needs no token |
 
 A list has up to 100 `items`. If it has a `next`, pass that as `?after=` for more. A refusal has an
 `error` that says why. To retry a write safely, send the same `Idempotency-Key` header each time.
 
+## Labels and CAD sheets
+
+A seam's `label` is its weld number on the drawing. It follows the rules for names, and no two seams
+of a fixture share one (409). A seam without one shows `""`. A PUT that omits it keeps it, and `""`
+clears it.
+
+    api '/imports?fixture=F12&safe_height_mm=300' -H 'Content-Type: text/csv' --data-binary @- <<END
+    label,process,wrist,start_x_mm,start_y_mm,start_z_mm,end_x_mm,end_y_mm,end_z_mm,travel_angle_deg,work_angle_deg
+    W20,mig,flip,0,80,20,120,80,20,10,-45
+    W10,mig,no_flip,0,0,20,50,0,20,10,45
+    END
+
+A load happens whole or not at all. Each row needs a label, and updates the seam that has it or adds
+one. New seams get rising ids in row order. **The fixture's other seams are removed,** labelled or
+not. The reply has labels in byte order, and a count:
+
+    {"added":["W10","W20"],"changed":[],"removed":["",""],"unchanged":0}
+
+- The sheet is comma-separated UTF-8, of up to 4 MiB (else 413) and 10,000 rows (else 422). It may
+  have a byte-order mark, CRLF and blank lines.
+- It needs the columns above, in any order. If it has a `fixture` column, every row has to name this
+  fixture. Other columns are ignored.
+- Its numbers may have exponents, and are rounded to 0.001, halves away from zero, before any check.
+- `safe_height_mm` changes the height in the same step, or creates the fixture. Without it, an
+  unknown fixture gets 404.
+- `dry_run=true` gives the same reply or refusal, and changes nothing.
+- A bad sheet gets 422 `bad_sheet`, with its first 100 `problems`, by line and then left to right.
+  Each has the `line` where its row begins, a `column` and an `error`. The column is `""` for broken
+  CSV, a wrong number of cells or a wrong number of rows. Checking stops at a bad header or broken
+  CSV.
+
+## Outdated sequences
+
+A sequence is current exactly when its own filter and sort would give the same steps now. The sheet
+of one that isn't gets 409 `out_of_date`, unless it's asked for with `?as_made=true`.
+
+Its `changes` has `current`, and the ids of the seams that a new run would have `added`, `changed`
+or `removed`, in rising order. If only the order or the retracts' height differs, `current` is false
+and the lists are empty. If the filter now picks over 10,000 seams, the sequence is outdated and
+`changes` gets 422.
+
 ## Filters and sort orders
 
-Both can name any field of a seam: those in the example, its `id`, its `length_mm`, and its
-fixture's `safe_height_mm`.
+Both can name any field of a seam: those in the example, its `id`, its `label`, its `length_mm`, and
+its fixture's `safe_height_mm`.
 
 A filter has comparisons (`=`, `!=`, `<`, `<=`, `>`, `>=`, `in (…)`, `contains`, `starts_with` and
 `like`), joined by `and`, `or`, `not` and parentheses. Text goes in quotes, as in `wrist = "flip"`.
@@ -103,6 +147,17 @@ A sort order is a list of fields such as `wrist,-length_mm`, where a minus sign 
   unchanged (src/main.stet, src/sequences.stet).
 - The sheet for any list of steps is valid CSV that reads back as the header and one row for each
   step, in order. Each name and number is exactly the step's, under its own column (src/sheet.stet).
+- Without `as_made`, a sheet is only made if the saved steps are the planner's for the seams that the
+  sequence's own filter and sort returned in that request. Only that route makes sheets
+  (src/sequences.stet, src/main.stet). That a current sheet is never refused is only tested.
+- Given the saved steps and a new run's, `current` is true exactly when they're equal. `added` and
+  `removed` are exactly the seams that only one of them welds. `changed` only has seams that both
+  weld, and has every one of those that differs (src/changes.stet). That it has no unchanged seam is
+  only tested.
+- Given a fixture's seams and a sheet's rows, a load's plan writes each row that no seam is already
+  equal to, and nothing but rows. It removes exactly the seams whose label is on no row. If the seams
+  are already the rows, it has nothing to write or remove (src/revision.stet).
+- A load's handler sends no write for a dry run, or for a sheet that was found bad (src/imports.stet).
 - Every route that reaches selections or sequences asks for its signed-in caller's rows, and no code
   has a way to everyone's, even for an admin (src/main.stet). That doesn't prove that no reply gives
   something away, which is tested.
@@ -114,7 +169,8 @@ A sort order is a list of fields such as `wrist,-length_mm`, where a minus sign 
   two values of a field are only tested.
 - The database refuses any write that would leave a seam at or above its fixture's safe height, and
   that's checked again for each seam that goes to the planner.
-- The database refuses any update of a saved sequence.
+- The database refuses any update of a saved sequence, and a second seam with the same fixture and
+  label.
 - A stored token is looked up again just before a handler runs, and for a write in the same
   transaction. If it has been ended since the request arrived, the request is refused.
 
@@ -123,6 +179,12 @@ A sort order is a list of fields such as `wrist,-length_mm`, where a minus sign 
   and its fixture's safe height. Sequences and sheets are compared with a plain model's, value for
   value, on every field and on generated seams, filters and sorts.
 - Storing a sequence, finding it again and sending it or its sheet, up to the largest that's allowed.
+- Reading a CAD sheet, rounding its numbers and finding its problems. The largest sheet's numbers
+  are compared with Python's `decimal`.
+- That carrying out a load's plan leaves exactly the sheet's rows, with other fixtures untouched.
+  The reply, the library afterwards and each sequence's `changes` are compared with the model's.
+- That a load is whole or not done, and no sequence mixes two revisions. That rests on Postgres's
+  serializable transactions, and is tried with crashes, lost replies and loads that overlap.
 - That a token signs in the right account, and that the database returns only that account's rows.
   Every route is tried as another programmer. One scene is also played with and without a
   programmer's selection and sequence, and everyone else has to get the same replies, byte for byte.
@@ -130,4 +192,4 @@ A sort order is a list of fields such as `wrist,-length_mm`, where a minus sign 
 - Retries, and programmers who act at the same time.
 - That others are still served while one programmer keeps any route busy.
 
-NOTES.md has the open questions, and the smaller rules.
+NOTES.md has the smaller rules, and the questions that the owner has settled.
