@@ -16,10 +16,7 @@ fn welds_by_id(steps: [Step]) -> Map<Int, Seam> {
   claim every id, seam in result { seam.id.value == id and steps.has(:weld(seam)) }
 
   var found = Map<Int, Seam>()
-  for at, step in steps {
-    invariant every id: Int { found.has(id) == welds(steps[..at], id) }
-    invariant every id, seam in found { seam.id.value == id and steps.has(:weld(seam)) }
-
+  for step in steps {
     if step is :weld(seam) { found[seam.id.value] = seam }
   }
 
