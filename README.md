@@ -147,17 +147,18 @@ A sort order is a list of fields such as `wrist,-length_mm`, where a minus sign 
   unchanged (src/main.stet, src/sequences.stet).
 - The sheet for any list of steps is valid CSV that reads back as the header and one row for each
   step, in order. Each name and number is exactly the step's, under its own column (src/sheet.stet).
-- Without `as_made`, a sheet is only made if the saved steps are the planner's for the seams that the
-  sequence's own filter and sort returned in that request. Only that route makes sheets
+- Without `as_made`, a sheet is only made if the saved steps are the planner's for the seams that
+  the sequence's own filter and sort returned in that request. Only that route makes sheets
   (src/sequences.stet, src/main.stet). That a current sheet is never refused is only tested.
 - Given the saved steps and a new run's, `current` is true exactly when they're equal. `added` and
   `removed` are exactly the seams that only one of them welds. `changed` only has seams that both
   weld, and has every one of those that differs (src/changes.stet). That it has no unchanged seam is
   only tested.
 - Given a fixture's seams and a sheet's rows, a load's plan writes each row that no seam is already
-  equal to, and nothing but rows. It removes exactly the seams whose label is on no row. If the seams
-  are already the rows, it has nothing to write or remove (src/revision.stet).
-- A load's handler sends no write for a dry run, or for a sheet that was found bad (src/imports.stet).
+  equal to, and nothing but rows. It removes exactly the seams whose label is on no row. If the
+  seams are already the rows, it has nothing to write or remove (src/revision.stet).
+- A load's handler sends no write for a dry run, or for a sheet that it found bad
+  (src/imports.stet).
 - Every route that reaches selections or sequences asks for its signed-in caller's rows, and no code
   has a way to everyone's, even for an admin (src/main.stet). That doesn't prove that no reply gives
   something away, which is tested.
