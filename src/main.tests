@@ -1106,6 +1106,13 @@ test "loads, and what they do to sequences, match a plain model's" (seed: u32) {
       fixture = model.fixtures[rng.below(model.fixtures.size)].0
       rows = model.any_revision(edit rng, fixture, library)
       (query, sheet) = (fixture.percent_encode(), model.cad_sheet(edit rng, rows))
+      too_high = model.too_high(rows)
+      if not too_high.is_empty() {
+        expect problems_in(load(ann, query, sheet)) == too_high.join(" ")
+        compare_with_model(ann, model.every_seam(), library)
+        continue
+      }
+
       expect load(ann, "{query}&dry_run=true", sheet).body == model.load_report(rows, library)
       expect load(ann, query, sheet).body == model.load_report(rows, library)
       library = after_load(ann, rows, library)

@@ -435,6 +435,17 @@ pub fn cad_sheet(edit rng: Rng, rows: [Draft]) -> Text {
   "{columns.join(",")}\n{lines.join("\n")}"
 }
 
+// The cells that aren't below their fixture's safe height, such as "2:end_z_mm".
+pub fn too_high(rows: [Draft]) -> List<Text> {
+  var cells = List<Text>()
+  for at, row in rows {
+    if row.start_z_mm >= safe_height(row) { cells.push("{at + 2}:start_z_mm") }
+    if row.end_z_mm >= safe_height(row) { cells.push("{at + 2}:end_z_mm") }
+  }
+
+  cells
+}
+
 pub fn load_report(rows: [Draft], library: [Stored]) -> Text {
   var added = List<Text>(), changed = List<Text>(), removed = List<Text>(), unchanged = 0
   for row in rows {
