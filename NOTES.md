@@ -1,7 +1,14 @@
 # Notes
 
 ## Open questions
-None. The owner has settled the earlier ones, and their answers are at the end.
+- **What should a `retract_height_mm` below a fixture's safe height do?** The ticket says that
+  sequences retract to the selection's height, but there that would break rule 4, which the ticket
+  doesn't mention. So the rule is kept: the retracts go to the highest safe height among the
+  sequence's fixtures, and the sequence still shows the `retract_height_mm` that was asked for. If
+  programmers will set a low height to pass under something, such a sequence should be refused
+  instead. If a selection may go below a safe height, rule 4 has to change.
+
+The owner has settled the earlier ones, and their answers are at the end.
 
 ## What must always hold
 1. Each selected seam is in the sequence exactly once, and no other seam is.
@@ -9,7 +16,7 @@ None. The owner has settled the earlier ones, and their answers are at the end.
    nowhere else.
 3. Consecutive seams follow the saved sort order, and seams with equal keys go by seam id.
 4. A retract never leaves the torch down among the parts: it's at or above the safe height of every
-   fixture in the sequence, and so above every seam.
+   fixture in the sequence, and so above every seam, whatever height its selection asks for.
 5. The sheet has the sequence's steps, in order, as they were when the sequence was made.
 6. Nobody sees or changes another programmer's selections or sequences, or can tell how many
    they have.
@@ -21,7 +28,11 @@ None. The owner has settled the earlier ones, and their answers are at the end.
     untouched. Loading it again changes nothing, and nor does a dry run.
 11. A load happens whole or not at all. No sequence mixes two revisions, even when programmers act
     at once.
-12. Without `as_made`, a downloaded sheet is what its filter and sort give at that moment.
+12. Without `as_made`, a downloaded sheet is what its own filter, sort and `retract_height_mm` give
+    at that moment.
+13. A `retract_height_mm` never changes which seams a sequence welds, their order, or where its
+    retracts sit.
+14. Setting a `retract_height_mm` changes no fixture, and nobody else's sequences.
 
 ## Other rules
 - Ties go by rising seam id even if the sort is descending, unless the sort itself has `-id`.
@@ -31,6 +42,9 @@ None. The owner has settled the earlier ones, and their answers are at the end.
   about 500 comparisons and sort keys. An `in` counts as one for ids or text, but each length,
   position or angle in it counts. Its values aren't checked, so `wrist = "flop"` picks nothing.
 - A selection that picks nothing gives a sequence with no steps.
+- A selection's `retract_height_mm` isn't compared with any fixture when it's saved, since its seams
+  and their fixtures can change. Raising a fixture above it outdates a sequence that welds that
+  fixture only if the sequence's retracts would then be higher.
 - A selection of more than 10,000 seams gets 422, and is never cut short. A request's body can have
   64 KiB, apart from a load's.
 - Each copy of the server runs four of an account's requests at a time. The rest wait their turn,
@@ -64,7 +78,8 @@ None. The owner has settled the earlier ones, and their answers are at the end.
 - The programmer enters a seam's wrist configuration with its angles, and nothing checks that the
   two agree.
 - Each fixture has a safe height, which the programmer enters. A sequence retracts to the highest
-  among the fixtures that it welds, and knows nothing of other things in the cell.
+  among the fixtures that it welds, unless its selection has a `retract_height_mm` (see the open
+  question). It knows nothing else of other things in the cell.
 - A sequence doesn't follow later changes to the library. Once it's outdated its sheet is refused,
   and the programmer asks for a new one.
 - The sheet is plain CSV for a program. A spreadsheet that splits rows at semicolons could run part
