@@ -122,5 +122,9 @@ pub Migrations is db.Schema {
       "index_seam_by_label",
       "create unique index concurrently if not exists seam_by_label on seam (fixture, label) where label <> ''",
     ),
+    db.step(
+      "add_selection_retract_height",
+      "alter table selection add retract_height_mm numeric(10, 3)",
+    ),
   ]
 }

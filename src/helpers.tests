@@ -67,12 +67,19 @@ pub fn search(client: TestClient, filter: Str, sort: Str = "") -> Reply {
   client.get("/seams?filter={filter.percent_encode()}&sort={sort.percent_encode()}")
 }
 
-pub fn selection_body(filter: Str, sort: Str = "", name: Str = "Left side") -> Text {
-  json.object().text("name", name).text("filter", filter).text("sort", sort).finish()
+// The retract height is JSON, and is left out if it's empty.
+pub fn selection_body(
+  filter: Str,
+  sort: Str = "",
+  name: Str = "Left side",
+  height: Str = "",
+) -> Text {
+  body = json.object().text("name", name).text("filter", filter).text("sort", sort).finish()
+  if height.is_empty() { body } else { "{body.trim_suffix("}")},\"retract_height_mm\":{height}}" }
 }
 
-pub fn post_selection(client: TestClient, filter: Str, sort: Str = "") -> Reply {
-  client.post("/selections", selection_body(filter, sort))
+pub fn post_selection(client: TestClient, filter: Str, sort: Str = "", height: Str = "") -> Reply {
+  client.post("/selections", selection_body(filter, sort, height: height))
 }
 
 pub fn selection_path(selection: Reply) -> Text { "/selections/{selection.int_at("id")}" }

@@ -410,12 +410,55 @@ test "a selection is saved as it was written, replaced and deleted" {
     expect added.status() == 201
     (id, path) = (added.int_at("id"), selection_path(added))
     fields = `"name":"Left side","filter":"length_mm  >=  40","sort":"-length_mm"`
-    expect added.body == "\{\"id\":{id},{fields}}"
+    rest = `"retract_height_mm":null`
+    expect added.body == "\{\"id\":{id},{fields},{rest}}"
     expect ann.get("/selections").json_at("items.0") == added.body
 
     expect ann.put(path, `{"name":"All","filter":"true"}`).status() == 200
-    expect ann.get(path).body == "\{\"id\":{id}," + `"name":"All","filter":"true","sort":""}`
+    expect ann.get(path).body
+      == "\{\"id\":{id}," + `"name":"All","filter":"true","sort":"",` + "{rest}}"
     expect ann.delete(path).status() == 204 and ann.get(path).status() == 404
+  })
+}
+
+test "a selection's retract height is saved, and a PUT that omits it or sends null clears it" {
+  with_programmer(ann => {
+    added = post_selection(ann, "true", height: "450.5")
+    expect added.status() == 201 and added.json_at("retract_height_mm") == "450.500"
+    path = selection_path(added)
+    expect ann.get(path).body == added.body
+
+    for (height, shown) in [
+      ("", "null"),
+      ("1000000", "1000000.000"),
+      ("null", "null"),
+      ("-1000000", "-1000000.000"),
+      ("0", "0.000"),
+    ] {
+      replaced = ann.put(path, selection_body("true", height: height))
+      expect replaced.json_at("retract_height_mm") == shown
+      expect ann.get(path).body == replaced.body
+      expect ann.get("/selections").json_at("items.0") == replaced.body
+    }
+  })
+}
+
+test "a retract height is written like a fixture's, and no filter or sort can name it" {
+  with_programmer(ann => {
+    saved = post_selection(ann, "true", height: "600")
+    for height in ["450.0004", "1000000.001", "-1000000.001", "1e30", "true", `""`, "[600]"] {
+      expect ann.put("/fixtures/F12", "\{\"safe_height_mm\":{height}}").status() == 400
+      for refused in [
+        post_selection(ann, "true", height: height),
+        ann.put(selection_path(saved), selection_body("true", height: height)),
+      ] {
+        expect refused.status() == 400 and refused.text_at("field") == "retract_height_mm"
+      }
+    }
+
+    expect post_selection(ann, "retract_height_mm > 0", height: "600").status() == 400
+    expect post_selection(ann, "true", "retract_height_mm", height: "600").status() == 400
+    expect ann.get("/selections").json_at("items") == "[{saved.body}]"
   })
 }
 

@@ -11,7 +11,7 @@ import server/row_ids { Id }
 import server/verbs { Verbs }
 import ./access { Credential, Programmer, Selections }
 import ./search
-import ./values { Name }
+import ./values { Coordinate, Name }
 
 pub fn add_routes(edit router: http.Router<Credential>) {
   router.read("GET /selections", list_selections)
@@ -26,11 +26,16 @@ pub data Selection is Row {
   name: Name,
   filter: Text,
   sort: Text,
+  retract_height_mm: Coordinate?,
   created_at: Moment = Moment.epoch(),
 }
 
 // The time only orders the list. Selections from before it was kept all have the same one.
-pub Selection is Json { skip created_at }
+pub Selection is Json {
+  skip created_at
+  writes_null = true
+}
+
 pub Selection is row_ids.Searchable { skip created_at }
 
 fn list_selections(caller: Programmer, paging: owned.Wanted<100>) -> Page<Selection> {
@@ -41,7 +46,12 @@ fn show_selection(caller: Programmer, id: Int) -> Selection {
   error.found(db.find<Selection>(access.own_selections(caller), id))
 }
 
-data SelectionInput is Json { name: Name, filter: Text, sort: Text = "" }
+data SelectionInput is Json {
+  name: Name,
+  filter: Text,
+  sort: Text = "",
+  retract_height_mm: Coordinate?,
+}
 
 // Refuses a selection that no sequence could be made from, while its author is there to mend it.
 fn SelectionInput.validate(self, caller: Programmer) { _ = search.query(caller, @filter, @sort) }
@@ -49,8 +59,8 @@ fn SelectionInput.validate(self, caller: Programmer) { _ = search.query(caller, 
 fn add_selection(caller: Programmer, edit tx: Tx, new: SelectionInput) -> Created<Selection> {
   new.validate(caller)
   Created(row.required(tx.execute_one<Selection>("""
-    insert into {access.own_selections(caller)} (name, filter, sort)
-    values ({new.name}, {new.filter}, {new.sort})
+    insert into {access.own_selections(caller)} (name, filter, sort, retract_height_mm)
+    values ({new.name}, {new.filter}, {new.sort}, {new.retract_height_mm})
     returning *
     """)))
 }
@@ -59,7 +69,8 @@ fn replace_selection(caller: Programmer, edit tx: Tx, id: Int, new: SelectionInp
   new.validate(caller)
   error.found(tx.execute_one<Selection>("""
     update {access.own_selections(caller)}
-    set name = {new.name}, "filter" = {new.filter}, sort = {new.sort}
+    set name = {new.name}, "filter" = {new.filter}, sort = {new.sort},
+      retract_height_mm = {new.retract_height_mm}
     where id = {id}
     returning *
     """))
