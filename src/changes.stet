@@ -1,4 +1,4 @@
-// How a saved sequence differs from what its filter and sort give now. It uses no database.
+// How a saved sequence differs from what a new run of it gives now. It uses no database.
 import json { Json }
 import ./planner { Step }
 import ./seam { Seam }

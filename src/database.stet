@@ -126,5 +126,9 @@ pub Migrations is db.Schema {
       "add_selection_retract_height",
       "alter table selection add retract_height_mm numeric(10, 3)",
     ),
+    db.step(
+      "add_sequence_retract_height",
+      "alter table weld_sequence add retract_height_mm numeric(10, 3)",
+    ),
   ]
 }

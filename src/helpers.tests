@@ -90,8 +90,8 @@ pub fn post_sequence(client: TestClient, selection: Reply) -> Reply {
 }
 
 // Saves a selection, and asks for its sequence.
-pub fn make_sequence(client: TestClient, filter: Str, sort: Str = "") -> Reply {
-  post_sequence(client, post_selection(client, filter, sort))
+pub fn make_sequence(client: TestClient, filter: Str, sort: Str = "", height: Str = "") -> Reply {
+  post_sequence(client, post_selection(client, filter, sort, height))
 }
 
 pub fn get_sheet(client: TestClient, sequence: Reply, query: Str = "") -> Reply {

@@ -23,13 +23,15 @@ import ./sequences
 import ./sheet
 import ./turns
 
-// Whichever route saves a sequence, its steps are the planner's, for the seams that its selection
-// picked in that same transaction.
+// Whichever route saves a sequence, its steps are the planner's, for its selection's retract height
+// and the seams that the selection picked in that same transaction.
 claim before sequences.save(_, _, selection, steps) inside db.change {
   any sequences.select_seams(_, _, filter, sort) returned selected {
     filter == selection.filter
       and sort == selection.sort
-      and any planner.plan(given) returned planned { given == selected and planned == steps }
+      and any planner.plan(given, height) returned planned {
+        given == selected and height == selection.retract_height_mm and planned == steps
+      }
   }
 }
 

@@ -1051,6 +1051,112 @@ test "a dry run or a bad sheet doesn't use up an idempotency key" {
   })
 }
 
+// ## A selection's retract height
+
+// The heights that a selection or a sequence shows: in the reply given, by its id, and in its list.
+fn heights_shown(client: TestClient, list: Str, reply: Reply) -> List<Text> {
+  (id, page) = (reply.int_at("id"), client.get(list))
+  at = listed_ids(page).find(id) else panic("it isn't listed")
+  [
+    reply.json_at("retract_height_mm"),
+    client.get("{list}/{id}").json_at("retract_height_mm"),
+    page.json_at("items.{at}.retract_height_mm"),
+  ]
+}
+
+fn shows_height(client: TestClient, list: Str, reply: Reply, height: Str) -> Bool {
+  heights_shown(client, list, reply).all(shown => shown == height)
+}
+
+fn is_current(client: TestClient, sequence: Reply) -> Bool {
+  get_changes(client, sequence).body == changes_json(true)
+    and get_sheet(client, sequence).status() == 200
+}
+
+// The outline of all of sheet_a's seams by label, if they were the first in the library.
+fn retracting_to(height: Str) -> Text { "2 flip@{height} 1 no_flip@{height} 3" }
+
+test "a selection sets its sequences' retract height, and each sequence keeps its own" {
+  with_server(() => {
+    (ann, bo, f12) = (add_programmer("ann"), add_programmer("bo"), `fixture = "F12"`)
+    _ = load(ann, "F12&safe_height_mm=300", sheet_a)
+    expect ["W10", "W20", "W30"].map(label => id_of(ann, label)) == [2, 1, 3]
+
+    // Without it.
+    plain = post_selection(ann, f12, "label")
+    p = post_sequence(ann, plain)
+    expect shows_height(ann, "/selections", plain, "null")
+    expect shows_height(ann, "/sequences", p, "null") and outline(p) == retracting_to("300.000")
+
+    // With it.
+    raised = post_selection(bo, f12, "label", "450.5")
+    q = post_sequence(bo, raised)
+    expect outline(q) == retracting_to("450.500")
+    expect shows_height(bo, "/selections", raised, "450.500")
+    expect shows_height(bo, "/sequences", q, "450.500")
+    sheet_of_q = get_sheet(bo, q)
+    expect sheet_of_q.body.lines()[0] == sheet_header
+    expect sheet_of_q.body.lines()[2] == "2,retract,flip,450.500,,,,,,,,,,,,,"
+    expect bo.get("/fixtures/F12").json_at("safe_height_mm") == "300.000"
+    expect is_current(ann, p) and is_current(bo, q)
+
+    // Editing the selection.
+    _ = bo.put(selection_path(raised), selection_body(f12, "label", height: "600"))
+    r = post_sequence(bo, raised)
+    expect outline(r) == retracting_to("600.000")
+    expect shows_height(bo, "/sequences", q, "450.500") and is_current(bo, q)
+    expect get_sheet(bo, q).bytes() == sheet_of_q.bytes()
+    cleared = bo.put(selection_path(raised), selection_body(f12, "label"))
+    expect shows_height(bo, "/selections", cleared, "null")
+    expect outline(post_sequence(bo, raised)) == retracting_to("300.000")
+    expect bo.delete(selection_path(raised)).status() == 204
+    expect is_current(bo, q) and is_current(bo, r)
+
+    // The fixture's height changes.
+    _ = put_fixture(ann, "F12", 350)
+    expect get_changes(ann, p).body == changes_json(false)
+    expect get_sheet(ann, p).status() == 409 and get_sheet(ann, p).text_at("code") == "out_of_date"
+    expect is_current(bo, q) and is_current(bo, r)
+
+    // A seam changes.
+    _ = load(ann, "F12", sheet_a.replace(",120,", ",150,"))
+    expect get_changes(bo, q).body == changes_json(false, changed: [id_of(bo, "W20")])
+    expect get_sheet(bo, q).status() == 409
+    expect get_sheet(bo, q, "?as_made=true").bytes() == sheet_of_q.bytes()
+
+    // No flip.
+    level = make_sequence(bo, `fixture = "F12" and wrist = "no_flip"`, "label", "500")
+    expect outline(level) == "2 3" and shows_height(bo, "/sequences", level, "500.000")
+
+    // Bad values.
+    for height in ["450.0004", "1000000.001", "true"] {
+      expect post_selection(bo, f12, "label", height).status() == 400
+    }
+
+    expect post_selection(bo, "retract_height_mm > 0").status() == 400
+    expect post_selection(bo, f12, "label", "null").status() == 201
+  })
+}
+
+test "no retract height brings the torch below a fixture's safe height, even one raised later" {
+  with_programmer(ann => {
+    _ = load(ann, "F12&safe_height_mm=300", sheet_a)
+    low = make_sequence(ann, "true", "label", "10")
+    expect outline(low) == retracting_to("300.000") and is_current(ann, low)
+    expect shows_height(ann, "/sequences", low, "10.000")
+
+    selection = post_selection(ann, "true", "label", "450")
+    made = post_sequence(ann, selection)
+    _ = put_fixture(ann, "F12", 450)
+    expect is_current(ann, made) and not is_current(ann, low)
+
+    _ = ann.put("/fixtures/F12", `{"safe_height_mm":450.001}`)
+    expect get_changes(ann, made).body == changes_json(false)
+    expect get_sheet(ann, made).text_at("code") == "out_of_date"
+    expect outline(post_sequence(ann, selection)) == retracting_to("450.001")
+  })
+}
+
 // ## Against a plain model
 
 // Replaces a seam. That also moves its row, so that the table doesn't stay in order of id.

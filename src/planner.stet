@@ -32,7 +32,7 @@ spec fn is_needed_retract(steps: [Step], at: Int) -> Bool {
     and retract.wrist == after.wrist
 }
 
-pub fn plan(selected: [Selected]) -> List<Step> {
+pub fn plan(selected: [Selected], retract_height_mm: Coordinate?) -> List<Step> {
   // The welds are the selected seams, each once and in the order given.
   claim result.filter_map(step => step.seam()) == selected.map(each => each.seam)
 
@@ -48,11 +48,22 @@ pub fn plan(selected: [Selected]) -> List<Step> {
     if step is :retract(_) { is_needed_retract(result, at) }
   }
 
-  // A retract goes to the highest of the fixtures' safe heights.
+  // A retract goes to the height that was asked for, if there is one and it's safe for every
+  // fixture. Otherwise it goes to the highest of their safe heights.
+  claim every step in result {
+    if step is :retract(retract) {
+      if retract_height_mm is some(asked) and selected.all(each => each.safe_height_mm <= asked) {
+        retract.safe_height_mm == asked
+      } else {
+        selected.any(each => each.safe_height_mm == retract.safe_height_mm)
+      }
+    }
+  }
+
+  // Whatever was asked for, no retract is below the safe height of any of the fixtures.
   claim every step in result {
     if step is :retract(retract) {
       selected.all(each => each.safe_height_mm <= retract.safe_height_mm)
-        and selected.any(each => each.safe_height_mm == retract.safe_height_mm)
     }
   }
 
@@ -66,13 +77,16 @@ pub fn plan(selected: [Selected]) -> List<Step> {
   // The way from one fixture to the next may pass over any of the others.
   tallest = selected.max_by(each => each.safe_height_mm) else return []
 
+  // A selection can raise the retracts, but can't bring them down among the parts (NOTES.md).
+  height = match retract_height_mm {
+    some(asked) => max(asked, tallest.safe_height_mm)
+    none => tallest.safe_height_mm
+  }
+
   var steps = List<Step>()
   for at, each in selected {
     if at > 0 and selected[at - 1].seam.wrist != each.seam.wrist {
-      steps.push(:retract(Retract {
-        safe_height_mm: tallest.safe_height_mm,
-        wrist: each.seam.wrist,
-      }))
+      steps.push(:retract(Retract { safe_height_mm: height, wrist: each.seam.wrist }))
     }
 
     steps.push(:weld(each.seam))

@@ -1,7 +1,7 @@
 import ./helpers { selected }
 
-fn outline(seams: [Selected]) -> Text {
-  words = plan(seams).map(step => match step {
+fn outline(seams: [Selected], retract_height_mm: Coordinate? = none) -> Text {
+  words = plan(seams, retract_height_mm).map(step => match step {
     :weld(seam) => "{seam.id}"
     :retract(retract) => "{retract.wrist.name}@{retract.safe_height_mm}"
   })
@@ -25,4 +25,11 @@ test "a retract clears the tallest fixture, even one that's welded later" {
 
 test "a safe height may be below the cell's origin" {
   expect outline([selected(1, :flip, -20), selected(2, :no_flip, -10)]) == "1 no_flip@-10.000 2"
+}
+
+test "a retract goes to the height that's asked for, unless a fixture needs a higher one" {
+  seams = [selected(1, :no_flip, 100), selected(2, :flip, 200), selected(3, :flip, 900)]
+  expect outline(seams, 900.001) == "1 flip@900.001 2 3"
+  expect outline(seams, each<Coordinate>(900, 899.999, 150, 0, -1_000_000)) == "1 flip@900.000 2 3"
+  expect outline([selected(1, :flip, -20), selected(2, :no_flip, -10)], 0) == "1 no_flip@0.000 2"
 }

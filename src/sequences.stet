@@ -18,6 +18,7 @@ import ./planner { Selected, Step }
 import ./search
 import ./selections { Selection }
 import ./sheet
+import ./values { Coordinate }
 
 // A sequence is held in memory whole, so it needs a limit. Real ones have far fewer seams.
 const max_seams = 10_000
@@ -40,19 +41,31 @@ Steps is Json { is_saved = true }
 // Steps read back from their JSON just as they were.
 claim every steps: Steps { json.try_decode<Steps>(json.encode(steps)) == steps }
 
-data Sequence is Json, Row {
+data Sequence is Row {
   id: Id<Sequences>,
   name: Text,
   filter: Text,
   sort: Text,
+  retract_height_mm: Coordinate?,
   created_at: Moment,
   steps: json.AsText<Steps>,
 }
 
+Sequence is Json { writes_null = true }
+
 // The steps are part of the sequence's own row, and outlast the seams that they were copied from.
 Sequence is row_ids.Searchable { skip steps }
 
-data Summary is Json, Row { id: Int, name: Text, filter: Text, sort: Text, created_at: Moment }
+data Summary is Row {
+  id: Int,
+  name: Text,
+  filter: Text,
+  sort: Text,
+  retract_height_mm: Coordinate?,
+  created_at: Moment,
+}
+
+Summary is Json { writes_null = true }
 
 fn list_sequences(caller: Programmer, paging: owned.Wanted<100>) -> Page<Summary> {
   db.page<Summary>(access.own_sequences(caller), "created_at desc, id desc", paging.page())
@@ -64,8 +77,8 @@ fn show_sequence(caller: Programmer, id: Int) -> Sequence {
 
 fn show_changes(caller: Programmer, edit tx: Tx, id: Int) -> Changes {
   sequence = error.found(tx.find<Sequence>(access.own_sequences(caller), id))
-  fresh = planner.plan(select_seams(caller, edit tx, sequence.filter, sequence.sort))
-  changes.between(sequence.steps.value.value, fresh)
+  selected = select_seams(caller, edit tx, sequence.filter, sequence.sort)
+  changes.between(sequence.steps.value.value, planner.plan(selected, sequence.retract_height_mm))
 }
 
 data SheetOptions is http.Query { as_made: Bool = false }
@@ -77,8 +90,8 @@ fn download_sheet(
   id: Int,
   options: SheetOptions,
 ) -> http.Response {
-  // A sheet has the saved steps. Unless it's asked for as made, they're also the plan for the seams
-  // that the sequence's own filter and sort have just picked.
+  // A sheet has the saved steps. Unless it's asked for as made, they're also the plan for the
+  // sequence's own retract height, and the seams that its own filter and sort have just picked.
   claim before sheet.of(steps) {
     any Tx.find<Sequence>(_, _, _) returned found {
       found is some(saved)
@@ -86,7 +99,9 @@ fn download_sheet(
         and (options.as_made or any select_seams(_, _, filter, sort) returned selected {
           filter == saved.filter
             and sort == saved.sort
-            and any planner.plan(given) returned planned { given == selected and planned == steps }
+            and any planner.plan(given, height) returned planned {
+              given == selected and height == saved.retract_height_mm and planned == steps
+            }
         })
     }
   }
@@ -108,7 +123,7 @@ fn is_current(caller: Programmer, edit tx: Tx, sequence: Sequence) -> Bool {
     fail e
   }
 
-  planner.plan(selected) == sequence.steps.value.value
+  planner.plan(selected, sequence.retract_height_mm) == sequence.steps.value.value
 }
 
 // This is one transaction, so it sees the selection, the seams and the fixtures at one moment.
@@ -119,15 +134,18 @@ fn add_sequence(caller: Programmer, edit tx: Tx, id: Int) -> Created<Sequence> {
   }
 
   selection = error.found(tx.find<Selection>(access.own_selections(caller), id))
-  steps = planner.plan(select_seams(caller, edit tx, selection.filter, selection.sort))
+  selected = select_seams(caller, edit tx, selection.filter, selection.sort)
+  steps = planner.plan(selected, selection.retract_height_mm)
   Created(save(caller, edit tx, selection, steps))
 }
 
 // The rule in main.stet says what this may be given, so keep it to the one statement.
 fn save(caller: Programmer, edit tx: Tx, selection: Selection, take steps: List<Step>) -> Sequence {
   row.required(tx.execute_one<Sequence>("""
-    insert into {access.own_sequences_to_write(caller)} (name, filter, sort, steps)
-    values ({selection.name}, {selection.filter}, {selection.sort}, {json.AsText(Steps(steps))})
+    insert into {access.own_sequences_to_write(caller)} (name, filter, sort, retract_height_mm, steps)
+    values (
+      {selection.name}, {selection.filter}, {selection.sort}, {selection.retract_height_mm},
+      {json.AsText(Steps(steps))})
     returning *
     """))
 }
