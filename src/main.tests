@@ -1157,6 +1157,63 @@ test "no retract height brings the torch below a fixture's safe height, even one
   })
 }
 
+test "a sequence that's made while its selection is edited retracts to the height that it shows" {
+  set_time_limit(120s)
+  with_programmer(ann => {
+    bo = add_programmer("bo")
+    _ = load(ann, "F12&safe_height_mm=300", sheet_a)
+    selection = post_selection(ann, "true", "label", "400")
+    plain = make_sequence(bo, "true", "label")
+
+    _ = tasks.map_index(
+      3,
+      i => for round in 0..8 {
+        match i {
+          0 => {
+            body = selection_body("true", "label", height: "{401 + round}")
+            expect ann.put(selection_path(selection), body).status() == 200
+          }
+          1 => {
+            made = post_sequence(ann, selection)
+            expect outline(made) == retracting_to(made.json_at("retract_height_mm"))
+            expect is_current(ann, made)
+          }
+          else => {
+            expect outline(make_sequence(bo, "true", "label")) == retracting_to("300.000")
+            expect is_current(bo, plain)
+          }
+        }
+      },
+    )
+  })
+}
+
+test "selections and sequences from before retract heights have none, and stay current" {
+  old_rows: [Sql] = [
+    """
+      insert into fixture values ('F12', 500);
+      insert into seam (
+        fixture, process, start_x_mm, start_y_mm, start_z_mm, end_x_mm, end_y_mm, end_z_mm,
+        travel_angle_deg, work_angle_deg, wrist)
+      select 'F12', 'mig', 0, 0, 0, 40, 0, 0, 10, 45, unnest(array['no_flip', 'flip']);
+      insert into selection (id, owner_id, name, filter, sort) values (1, 1, 'Old', 'true', '');
+      insert into weld_sequence (id, owner_id, name, filter, sort, steps)
+      select 1, 1, 'Old', 'true', '', '[' || string_agg(
+        (to_jsonb(seam) || '\{"action":"weld"}')::text,
+        ',\{"action":"retract","safe_height_mm":500.000,"wrist":"flip"},' order by id) || ']'
+      from seam
+      """,
+  ]
+
+  test_db.run(main, database.Migrations.steps[..14], inserts: old_rows, () => {
+    (selection, sequence) = (admin().get("/selections/1"), admin().get("/sequences/1"))
+    expect shows_height(admin(), "/selections", selection, "null")
+    expect shows_height(admin(), "/sequences", sequence, "null") and is_current(admin(), sequence)
+    expect outline(sequence) == "1 flip@500.000 2"
+    expect post_sequence(admin(), selection).json_at("steps") == sequence.json_at("steps")
+  })
+}
+
 // ## Against a plain model
 
 // Replaces a seam. That also moves its row, so that the table doesn't stay in order of id.
@@ -1181,7 +1238,7 @@ fn fill_library(client: TestClient, edit rng: Rng) -> List<model.Stored> {
 }
 
 fn compare_with_model(client: TestClient, request: model.Request, library: [model.Stored]) {
-  made = make_sequence(client, request.filter(), request.sort())
+  made = make_sequence(client, request.filter(), request.sort(), request.height())
   expect made.json_at("steps") == request.steps_json(library)
   expect client.get("{sequence_path(made)}/sheet.csv").bytes() == request.sheet(library).bytes
 }
@@ -1216,7 +1273,7 @@ test "a sequence's changes, and whether its sheet is refused, match a plain mode
     var rng = random.new(seed), library = fill_library(ann, edit rng)
     for _ in 0..15 {
       (request, earlier) = (model.any_request(edit rng, library), copy library)
-      made = make_sequence(ann, request.filter(), request.sort())
+      made = make_sequence(ann, request.filter(), request.sort(), request.height())
       for _ in 0..rng.below(5) { change_any_seam(ann, edit rng, edit library) }
       expect get_changes(ann, made).body == request.changes_json(earlier, library)
       expect get_sheet(ann, made, "?as_made=true").bytes() == request.sheet(earlier).bytes
@@ -1250,7 +1307,7 @@ test "loads, and what they do to sequences, match a plain model's" (seed: u32) {
     var rng = random.new(seed), library = fill_library(ann, edit rng)
     for _ in 0..10 {
       (request, earlier) = (model.any_request(edit rng, library), copy library)
-      made = make_sequence(ann, request.filter(), request.sort())
+      made = make_sequence(ann, request.filter(), request.sort(), request.height())
 
       fixture = model.fixtures[rng.below(model.fixtures.size)].0
       rows = model.any_revision(edit rng, fixture, library)
@@ -1285,7 +1342,8 @@ fn set_up_programmer(name: Str) -> Customer {
 
   _ = load(programmer, "loaded&safe_height_mm=300", sheet_a)
 
-  body = selection_body(`fixture = "F12" and process != "{name}"`, "-length_mm", "{name}'s")
+  body =
+    selection_body(`fixture = "F12" and process != "{name}"`, "-length_mm", "{name}'s", "650.5")
   for _ in 0..2 {
     id = programmer.post("/selections", body).int_at("id")
     _ = programmer.put("/selections/{id}", body)
@@ -1323,7 +1381,7 @@ test "no reply to anyone else depends on a programmer's selections and sequences
 
     outsiders = [bo, admin(), anonymous()]
     selection = worlds.secretly(owner: ann, outsiders, () => {
-      post_selection(ann.with_header("idempotency-key", "k"), `fixture = "spare"`)
+      post_selection(ann.with_header("idempotency-key", "k"), `fixture = "spare"`, height: "650.5")
     })
 
     sequence = worlds.secretly(owner: ann, outsiders, () => post_sequence(ann, selection))

@@ -267,7 +267,17 @@ fn any_condition(edit rng: Rng, library: [Stored], depth: Int) -> Condition {
 // ## Selections
 
 data SortKey { field: Field, is_descending: Bool }
-pub type Request { condition: Condition = :anything, keys: List<SortKey> = [] }
+
+pub type Request {
+  condition: Condition = :anything,
+  keys: List<SortKey> = [],
+  retract_height: Millimeters? = none,
+}
+
+// These are below, at, just beside and above the fixtures' safe heights.
+const retract_heights: List<Millimeters> = [
+  -1, 0, 499.999, 500, 900.001, 999.999, 1000, 1000.001, 2500.5,
+]
 
 pub fn every_seam() -> Request { Request {} }
 
@@ -280,6 +290,7 @@ pub fn any_request(edit rng: Rng, library: [Stored]) -> Request {
     })
   }
 
+  if rng.below(2) == 0 { request.retract_height = pick(edit rng, retract_heights) }
   request
 }
 
@@ -298,6 +309,12 @@ pub fn Request.filter(self) -> Text { @condition.text() }
 
 pub fn Request.sort(self) -> Text {
   @keys.map(key => "{if key.is_descending { "-" } else { "" }}{key.field.name}").join(",")
+}
+
+// It's empty if the request has none.
+pub fn Request.height(self) -> Text {
+  height = @retract_height else return ""
+  Value.thousandths(height.units).plain()
 }
 
 fn Request.goes_before(self, a: Stored, b: Stored) -> Bool {
@@ -329,7 +346,10 @@ fn retract(height: Millimeters, wrist: Wrist) -> Step {
 fn Request.steps(self, library: [Stored]) -> List<Step> {
   var seams = library.filter(seam => @condition.holds(seam))
   seams.sort_with((a, b) => @goes_before(a, b))
-  height = seams.map(seam => safe_height(seam.draft)).max() else return []
+  var height = seams.map(seam => safe_height(seam.draft)).max() else return []
+  if @retract_height is some(own) and seams.all(seam => safe_height(seam.draft) <= own) {
+    height = own
+  }
 
   var steps = List<Step>()
   for at, seam in seams {

@@ -47,8 +47,8 @@ def wait_until_up():
     raise TimeoutError("the server didn't start")
 
 
-def make_sequence(filter, sort="", status=201):
-    selection = {"name": "Largest", "filter": filter, "sort": sort}
+def make_sequence(filter, sort="", status=201, **settings):
+    selection = {"name": "Largest", "filter": filter, "sort": sort, **settings}
     id = json.loads(call("POST", "/selections", selection, 201))["id"]
     return json.loads(call("POST", f"/selections/{id}/sequences", status=status))
 
@@ -91,6 +91,17 @@ def check_largest_sequence(ids):
     for number, (row, step) in enumerate(zip(rows, steps, strict=True), 1):
         cells = {"seam_id" if name == "id" else name: as_cell(value) for name, value in step.items()}
         assert {name: cell for name, cell in row.items() if cell} == {"step": str(number), **cells}
+
+
+def check_largest_sequence_with_its_own_height(ids):
+    """The fixture's safe height is the highest there is, so a lower one has to give way to it."""
+    for height in [1_000_000, -1_000_000]:
+        made = make_sequence(f"id < {ids[-1]}", retract_height_mm=height)
+        assert made["retract_height_mm"] == height
+        assert [step["id"] for step in made["steps"][::2]] == ids[:-1]
+        assert json.loads(call("GET", f"/sequences/{made['id']}/changes"))["current"]
+        rows = list(csv.DictReader(io.StringIO(call("GET", f"/sequences/{made['id']}/sheet.csv"))))
+        assert [row["safe_height_mm"] for row in rows[1::2]] == ["1000000.000"] * (MAX_SEAMS - 1)
 
 
 def check_sequence_that_outgrows_the_limit(ids):
@@ -170,6 +181,7 @@ if __name__ == "__main__":
     with running_server():
         ids = fill_library()
         check_largest_sequence(ids)
+        check_largest_sequence_with_its_own_height(ids)
         check_sequence_that_outgrows_the_limit(ids)
         check_largest_selections(ids)
         check_retry_of_large_sequence(ids)
