@@ -67,7 +67,7 @@ All programmers share the fixtures and seams. Selections and sequences are their
 | `GET /seams?filter=…&sort=…` | Lists the seams. Use it to try a selection |
 | `GET`, `PUT`, `DELETE /seams/:id` | Shows, replaces or deletes a seam |
 | `POST /imports?fixture=…` | Makes a fixture's seams those of a CAD sheet |
-| `POST`, `GET /selections` | Saves a selection, from a `name`, a `filter` and an optional `sort`, or lists them |
+| `POST`, `GET /selections` | Saves a selection, from a `name`, a `filter`, and an optional `sort` and `retract_height_mm`, or lists them |
 | `GET`, `PUT`, `DELETE /selections/:id` | Shows, replaces or deletes a selection |
 | `POST /selections/:id/sequences` | Makes a sequence from the library as it is now, and keeps it |
 | `GET /sequences` | Lists the sequences, newest first, without their steps |
@@ -110,10 +110,27 @@ not. The reply has labels in byte order, and a count:
   CSV, a wrong number of cells or a wrong number of rows. Checking stops at a bad header or broken
   CSV.
 
+## A selection's retract height
+
+A sequence retracts to the highest safe height among the fixtures that it welds. If a job needs more
+room, as for a longer torch, give its selection a `retract_height_mm`:
+
+    api /selections --json '{"name": "Long torch", "filter": "fixture = \"F12\"", "retract_height_mm": 450.5}'
+
+Its sequences then retract to that height, which their steps and sheets show as `safe_height_mm`.
+**It can't lower a retract.** If a fixture in the sequence has a higher safe height, the retracts go
+to the highest of those instead.
+
+- It's written like a fixture's height. Omitting it or sending `null` means none, in a PUT too.
+- A sequence keeps the `retract_height_mm` that its selection had, and shows it beside its filter
+  and sort. Both show `null` if there's none.
+- Filters and sorts can't name it. There, `safe_height_mm` is the fixture's.
+
 ## Outdated sequences
 
-A sequence is current exactly when its own filter and sort would give the same steps now. The sheet
-of one that isn't gets 409 `out_of_date`, unless it's asked for with `?as_made=true`.
+A sequence is current exactly when its own filter, sort and `retract_height_mm` would give the same
+steps now. The sheet of one that isn't gets 409 `out_of_date`, unless it's asked for with
+`?as_made=true`.
 
 Its `changes` has `current`, and the ids of the seams that a new run would have `added`, `changed`
 or `removed`, in rising order. If only the order or the retracts' height differs, `current` is false
@@ -133,23 +150,26 @@ A sort order is a list of fields such as `wrist,-length_mm`, where a minus sign 
 
 ## What's proved and what's tested
 
-**Proved** of the planner (src/planner.stet), for any list of seams that it's given:
+**Proved** of the planner (src/planner.stet), for any seams and any retract height that it's given:
 - It welds exactly those seams, unchanged and in the order given.
 - There's one retract between two consecutive seams if their wrist configurations differ, and it
   turns the wrist for the second. There are no other retracts.
-- Each retract goes to the highest safe height among those seams' fixtures, which is above both ends
-  of every one of the seams.
+- Each retract goes to the retract height, if there is one and none of those seams' fixtures has a
+  higher safe height. Otherwise it goes to the highest of their safe heights.
+- No retract is below any of those safe heights, and each is above both ends of every one of the
+  seams.
 
 **Proved** of the rest. No proof sees what a SQL statement does, so these stop at the database.
 - Whichever route saves a sequence, the steps that it hands over to be saved are the planner's, for
-  all of the seams that the selection's query returned in that transaction and no others. Only the
-  functions that save and delete a sequence can write to that table. Steps read back from their JSON
-  unchanged (src/main.stet, src/sequences.stet).
+  the selection's retract height, and for all of the seams that its query returned in that
+  transaction and no others. Only the functions that save and delete a sequence can write to that
+  table. Steps read back from their JSON unchanged (src/main.stet, src/sequences.stet).
 - The sheet for any list of steps is valid CSV that reads back as the header and one row for each
   step, in order. Each name and number is exactly the step's, under its own column (src/sheet.stet).
-- Without `as_made`, a sheet is only made if the saved steps are the planner's for the seams that
-  the sequence's own filter and sort returned in that request. Only that route makes sheets
-  (src/sequences.stet, src/main.stet). That a current sheet is never refused is only tested.
+- Without `as_made`, a sheet is only made if the saved steps are the planner's for the sequence's
+  own retract height, and the seams that its own filter and sort returned in that request. Only that
+  route makes sheets (src/sequences.stet, src/main.stet). That a current sheet is never refused is
+  only tested.
 - Given the saved steps and a new run's, `current` is true exactly when they're equal. `added` and
   `removed` are exactly the seams that only one of them welds. `changed` only has seams that both
   weld, and has every one of those that differs (src/changes.stet). That it has no unchanged seam is
@@ -178,7 +198,9 @@ A sort order is a list of fields such as `wrist,-length_mm`, where a minus sign 
 **Only tested:**
 - That the query returns every seam that the filter matches and no other, with its rounded length
   and its fixture's safe height. Sequences and sheets are compared with a plain model's, value for
-  value, on every field and on generated seams, filters and sorts.
+  value, on every field and on generated seams, filters, sorts and retract heights.
+- That a selection's retract height is saved and shown as it was sent, that a sequence keeps it and
+  `changes` uses it, and that setting it changes no fixture and nobody else's sequences.
 - Storing a sequence, finding it again and sending it or its sheet, up to the largest that's allowed.
 - Reading a CAD sheet, rounding its numbers and finding its problems. The largest sheet's numbers
   are compared with Python's `decimal`.
