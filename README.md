@@ -150,44 +150,45 @@ A sort order is a list of fields such as `wrist,-length_mm`, where a minus sign 
 
 ## What's proved and what's tested
 
-**Proved** of the planner (src/planner.stet), for any seams and any retract height that it's given:
-- It welds exactly those seams, unchanged and in the order given.
-- There's one retract between two consecutive seams if their wrist configurations differ, and it
-  turns the wrist for the second. There are no other retracts.
-- Each retract goes to the retract height, if there is one and none of those seams' fixtures has a
-  higher safe height. Otherwise it goes to the highest of their safe heights.
-- No retract is below any of those safe heights, and each is above both ends of every one of the
-  seams.
+The proofs stop at the database, since none of them sees what a SQL statement does. Finding the
+seams that a filter matches is only tested, and so is storing data and finding it again.
 
-**Proved** of the rest. No proof sees what a SQL statement does, so these stop at the database.
-- Whichever route saves a sequence, the steps that it hands over to be saved are the planner's, for
-  the selection's retract height, and for all of the seams that its query returned in that
-  transaction and no others. Only the functions that save and delete a sequence can write to that
-  table. Steps read back from their JSON unchanged (src/main.stet, src/sequences.stet).
-- The sheet for any list of steps is valid CSV that reads back as the header and one row for each
-  step, in order. Each name and number is exactly the step's, under its own column (src/sheet.stet).
-- Without `as_made`, a sheet is only made if the saved steps are the planner's for the sequence's
-  own retract height, and the seams that its own filter and sort returned in that request. Only that
-  route makes sheets (src/sequences.stet, src/main.stet). That a current sheet is never refused is
-  only tested.
-- Given the saved steps and a new run's, `current` is true exactly when they're equal. `added` and
-  `removed` are exactly the seams that only one of them welds. `changed` only has seams that both
-  weld, and has every one of those that differs (src/changes.stet). That it has no unchanged seam is
-  only tested.
-- Given a fixture's seams and a sheet's rows, a load's plan writes each row that no seam is already
-  equal to, and nothing but rows. It removes exactly the seams whose label is on no row. If the
-  seams are already the rows, it has nothing to write or remove (src/revision.stet).
-- A load's handler sends no write for a dry run, or for a sheet that it found bad
-  (src/imports.stet).
-- Every route that reaches selections or sequences asks for its signed-in caller's rows, and no code
-  has a way to everyone's, even for an admin (src/main.stet). That doesn't prove that no reply gives
-  something away, which is tested.
+**Proved** of a sequence's steps, given its seams and its retract height (src/planner.stet):
+- It welds exactly those seams, unchanged and in the order given.
+- There's one retract between two consecutive seams if their `wrist` differs, and it turns the wrist
+  for the second. There are no other retracts. Nothing checks a seam's `wrist` against its angles.
+- Each retract goes to the highest safe height among those seams' fixtures, or to the retract height
+  if that's higher.
+- So each retract is above both ends of every seam in the sequence. Nothing checks that it clears
+  anything else in the cell, such as a fixture that the sequence doesn't weld.
+
+**Proved** of the rest:
+- The steps that are sent to be saved follow the rules above, for the selection's retract height and
+  exactly the seams that its query returned. Only the code that saves or deletes a sequence can
+  write one, and steps read back from their JSON unchanged (src/main.stet, src/sequences.stet).
+- A sheet is valid CSV, with the header and one row for each step, in order. Each name and number is
+  exactly the step's, under its own column (src/sheet.stet).
+- Without `as_made`, a sheet is only sent if running the sequence's own filter, sort and retract
+  height again in that request gave the same steps (src/sequences.stet, src/main.stet). That a
+  current sheet is never refused is only tested.
+- In `changes`, `current` is true exactly when the saved steps equal a new run's. `added` and
+  `removed` are exactly the seams that only one of the two welds. `changed` has every seam that both
+  weld and that differs (src/changes.stet). That it has no unchanged seam, and that the new run uses
+  the sequence's own filter, sort and retract height, is only tested.
+- A load plans to write each new or changed row of its CAD sheet, and nothing but rows. It plans to
+  remove exactly the fixture's seams whose label is on no row. If the seams already match the rows,
+  it plans nothing (src/revision.stet). Carrying out that plan is only tested.
+- A load writes nothing if it has `dry_run=true`, or if it found a problem in the sheet
+  (src/imports.stet). **A misspelt parameter is ignored, so `dryrun=true` is a real load.**
+- Every route asks only for the signed-in account's selections and sequences, and no code has a way
+  to everyone's (src/main.stet). That no reply gives something away is only tested. An admin can
+  still issue a token for any account, and use it to see or change that account's work.
 
 **Checked at run time:**
 - Before a sequence is saved, its seams are checked to follow the saved sort order with ties by id,
   with none repeated. If they don't, the request gets 500 (src/order.stet). It's proved that the
-  check is always made, and that it passes just those lists. Reading the sort's text and comparing
-  two values of a field are only tested.
+  check is always made, and that it accepts every right order and no wrong one. That proof assumes
+  that the sort's text is read correctly and each field compared correctly, which is only tested.
 - The database refuses any write that would leave a seam at or above its fixture's safe height, and
   that's checked again for each seam that goes to the planner.
 - The database refuses any update of a saved sequence, and a second seam with the same fixture and
