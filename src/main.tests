@@ -1214,6 +1214,48 @@ test "selections and sequences from before retract heights have none, and stay c
   })
 }
 
+// ## A programmer's slips
+
+// Starts with sheet_a in F12, whose safe height is 300 mm. The scene has to leave the library so.
+fn with_sheet_a(scene: fn(TestClient)) {
+  with_server(() => {
+    ann = add_programmer("ann")
+    expect load(ann, query_a, sheet_a).status() == 200
+    loaded = library_text(ann)
+    scene(ann)
+    expect library_text(ann) == loaded
+  })
+}
+
+fn expect_400(refusal: Reply, naming: Str) {
+  expect refusal.status() == 400 and refusal.text_at("error").contains(naming)
+}
+
+test "a load with a misspelt parameter is refused" {
+  with_sheet_a(ann => {
+    only_w20 = sheet_a.lines()[..2].join("\n")
+    for name in ["dryrun", "dry-run", "DRY_RUN"] {
+      expect_400(load(ann, "F12&{name}=true", only_w20), naming: name)
+    }
+
+    expect_400(load(ann, "F12&safe_height=500", only_w20), naming: "safe_height")
+
+    // An escape in a name doesn't make it another name.
+    for query in ["F12&dry_run=true", "F12&&dry%5Frun=true&"] {
+      expect load(ann, query, only_w20).body
+        == `{"added":[],"changed":[],"removed":["W10","W30"],"unchanged":1}`
+    }
+  })
+}
+
+test "only a load has a dry run, and a GET ignores a parameter that it doesn't take" {
+  with_sheet_a(ann => {
+    expect_400(ann.delete("/seams/{id_of(ann, "W10")}?dry_run=true"), naming: "dry_run")
+    expect_400(ann.put("/fixtures/F12?dry_run=true", `{"safe_height_mm":400}`), naming: "dry_run")
+    expect listed_ids(ann.get("/seams?x=1")) == [1, 2, 3]
+  })
+}
+
 // ## Against a plain model
 
 // Replaces a seam. That also moves its row, so that the table doesn't stay in order of id.
