@@ -1467,6 +1467,38 @@ fn every_request() -> List<(Text, Text, Text)> {
   })
 }
 
+test "a write with a parameter that its route doesn't take is refused, and changes nothing" {
+  set_time_limit(120s)
+  with_server(() => {
+    // Each request's path then names a row that the admin could change.
+    _ = (load(admin(), query_a, sheet_a), put_fixture(admin(), "2"))
+    tamper("""
+      insert into selection (id, owner_id, name, filter, sort) values (2, 1, 'Old', 'true', '')
+      """)
+    tamper("""
+      insert into weld_sequence (id, owner_id, name, filter, sort, steps)
+      values (2, 1, 'Old', 'true', '', '[]')
+      """)
+
+    rows = test_db.read_rows()
+    of_a_load: List<Text> = ["fixture", "safe_height_mm", "dry_run"]
+    strangers = of_a_load.flat_map(name => [name.upper_ascii(), "{name} ", "{name}[]", name[1..]])
+      + ["filter", "sort", "limit", "after", "as_made", "id", "name", "a&b=c", "größe", ""]
+    for (method, path, body) in every_request().filter(((method, _, _)) => method != "GET") {
+      is_load = path.starts_with("/imports?")
+      for name in if is_load { strangers } else { strangers + of_a_load } {
+        for value in ["=true", "="] {
+          target = "{path}{if is_load { "&" } else { "?" }}{name.percent_encode()}{value}"
+          expect_400(admin().call(method, target, body), naming: name)
+        }
+      }
+
+      expect test_db.read_rows() == rows
+      expect anonymous().call(method, "{path.cut('?').0}?x", body).status() == 401
+    }
+  })
+}
+
 // A statement takes none of a test's time, so a lock stands in for a slow one.
 fn while_tables_are_locked(time: Duration, scene: fn()) {
   while_locked("lock table fixture, seam, selection, weld_sequence", time, scene)
