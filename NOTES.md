@@ -33,6 +33,7 @@ The owner has settled the earlier ones, and their answers are at the end.
 13. A `retract_height_mm` never changes which seams a sequence welds, their order, or where its
     retracts sit.
 14. Setting a `retract_height_mm` changes no fixture, and nobody else's sequences.
+15. A write that carries a parameter that its route doesn't take changes nothing.
 
 ## Other rules
 - Ties go by rising seam id even if the sort is descending, unless the sort itself has `-id`.
@@ -47,6 +48,8 @@ The owner has settled the earlier ones, and their answers are at the end.
   fixture only if the sequence's retracts would then be higher.
 - A selection of more than 10,000 seams gets 422, and is never cut short. A request's body can have
   64 KiB, apart from a load's.
+- A write's unknown parameter is refused after a 401 or a 403, and before its body or the row in its
+  path is looked at. If there are several, the `error` names the first.
 - Each copy of the server runs four of an account's requests at a time. The rest wait their turn,
   and get 429 `busy` after 20 s. A load holds its turn while its sheet arrives, so at most three of
   the four are loads.

@@ -79,6 +79,10 @@ All programmers share the fixtures and seams. Selections and sequences are their
 A list has up to 100 `items`. If it has a `next`, pass that as `?after=` for more. A refusal has an
 `error` that says why. To retry a write safely, send the same `Idempotency-Key` header each time.
 
+A POST, PUT or DELETE gets 400 if it has a query parameter that its route doesn't take, and the
+`error` names it. Case matters in these names. Only a load takes any, so nothing else has a dry run.
+A GET ignores a parameter that it doesn't take.
+
 ## Labels and CAD sheets
 
 A seam's `label` is its weld number on the drawing. It follows the rules for names, and no two seams
@@ -179,7 +183,7 @@ seams that a filter matches is only tested, and so is storing data and finding i
   remove exactly the fixture's seams whose label is on no row. If the seams already match the rows,
   it plans nothing (src/revision.stet). Carrying out that plan is only tested.
 - A load writes nothing if it has `dry_run=true`, or if it found a problem in the sheet
-  (src/imports.stet). **A misspelt parameter is ignored, so `dryrun=true` is a real load.**
+  (src/imports.stet).
 - Every route asks only for the signed-in account's selections and sequences, and no code has a way
   to everyone's (src/main.stet). That no reply gives something away is only tested. An admin can
   still issue a token for any account, and use it to see or change that account's work.
@@ -213,6 +217,8 @@ seams that a filter matches is only tested, and so is storing data and finding i
   Every route is tried as another programmer. One scene is also played with and without a
   programmer's selection and sequence, and everyone else has to get the same replies, byte for byte.
   How long a reply takes isn't compared.
+- That a write with a parameter that its route doesn't take, such as a misspelt `dry_run`, is
+  refused and changes nothing. Every route is tried.
 - Retries, and programmers who act at the same time.
 - That others are still served while one programmer keeps any route busy.
 

@@ -28,7 +28,7 @@ fn has_dots_as_a_part(name: Str) -> Bool {
 
 type FixtureName = Name where not has_dots_as_a_part(it), "can't have . or .. as a whole part of it"
 
-data Wanted { fixture: FixtureName, safe_height_mm: Coordinate? = none, dry_run: Bool = false }
+pub data Wanted { fixture: FixtureName, safe_height_mm: Coordinate? = none, dry_run: Bool = false }
 Wanted is http.Query { null_is_none = false }
 
 data Refusal is Json { error: Literal, code: Literal, problems: List<Problem> }

@@ -4,14 +4,15 @@ import error
 import server/http
 import server/slots
 import ./access { Credential }
+import ./parameters
 
 // A quarter of the usual 16 connections.
 const max_running_each = 4
 
 const max_wait = 20s
 
-// The order of a request's steps. It's the usual one, but a caller's further requests wait here,
-// before they have a connection.
+// The order of a request's steps. It's the usual one, but a write's parameters are checked here,
+// and a caller's further requests wait here, before they have a connection.
 pub data TakeTurns { max_body: Size }
 
 pub TakeTurns is http.Order<Credential> {
@@ -23,6 +24,11 @@ pub TakeTurns is http.Order<Credential> {
     arrived.require_path()
     route = arrived.require_route()
     caller = arrived.caller() else return arrived.run(steps, route)
+
+    arrived.require_caller()  // so that a 403 comes before a 400
+    if route.writes {
+      parameters.check_write(arrived.pattern(route), arrived.request().target())
+    }
 
     // A body that trickles in mustn't hold a turn.
     arrived.read_body(steps, @max_body)
