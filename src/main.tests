@@ -1256,6 +1256,20 @@ test "only a load has a dry run, and a GET ignores a parameter that it doesn't t
   })
 }
 
+test "a retract height is refused in the request for a sequence" {
+  with_sheet_a(ann => {
+    path = "{selection_path(post_selection(ann, `fixture = "F12"`, "label"))}/sequences"
+    expect_400(ann.post(path, `{"retract_height_mm": 600}`), naming: "retract_height_mm")
+    expect_400(ann.post("{path}?retract_height_mm=600", ""), naming: "retract_height_mm")
+    expect ann.get("/sequences").int_at("items.size") == 0
+
+    for body in ["", `{}`] {
+      made = ann.post(path, body)
+      expect made.status() == 201 and outline(made) == retracting_to("300.000")
+    }
+  })
+}
+
 // ## Against a plain model
 
 // Replaces a seam. That also moves its row, so that the table doesn't stay in order of id.
