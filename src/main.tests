@@ -9,7 +9,7 @@ import server/access_test { Customer }
 import server/db { Schema }
 import server/request_search
 import server/scenarios {
-  Reply, TestClient, anonymous, fill_in_path, kill, served_routes, start, wait,
+  BodyType, Reply, TestClient, anonymous, fill_in_path, kill, served_routes, start, wait,
 }
 import server/test_db
 import server/two_worlds
@@ -1267,6 +1267,27 @@ test "a retract height is refused in the request for a sequence" {
       made = ann.post(path, body)
       expect made.status() == 201 and outline(made) == retracting_to("300.000")
     }
+  })
+}
+
+test "a sequence is made exactly when its request has no body or an empty object" {
+  set_time_limit(120s)
+  with_sheet_a(ann => {
+    path = "{selection_path(post_selection(ann, "true"))}/sequences"
+    pieces: List<Str> = ["", " ", `{`, `}`, `{}`, "[]", "null", `"sort":null`, "height=600"]
+    body_type = each<BodyType>(:json, :form)
+    var made = 0
+    for first in pieces {
+      for (second, third) in pieces.flat_map(a => pieces.map(b => (a, b))) {
+        body = "{first}{second}{third}"
+        says_nothing = body == "" or body.replace(" ", "") == `{}`
+        status = ann.post(path, body, body_type).status()
+        expect (copy body, status) == (copy body, if says_nothing { 201 } else { 400 })
+        if says_nothing { made += 1 }
+      }
+    }
+
+    expect ann.get("/sequences").int_at("items.size") == made
   })
 }
 
