@@ -33,7 +33,8 @@ The owner has settled the earlier ones, and their answers are at the end.
 13. A `retract_height_mm` never changes which seams a sequence welds, their order, or where its
     retracts sit.
 14. Setting a `retract_height_mm` changes no fixture, and nobody else's sequences.
-15. A write that carries a parameter that its route doesn't take changes nothing.
+15. A write that carries a parameter that its route doesn't take changes nothing, and nor does a
+    request that's refused for its body, its sheet or its filter.
 
 ## Other rules
 - Ties go by rising seam id even if the sort is descending, unless the sort itself has `-id`.

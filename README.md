@@ -69,7 +69,7 @@ All programmers share the fixtures and seams. Selections and sequences are their
 | `POST /imports?fixture=…` | Makes a fixture's seams those of a CAD sheet |
 | `POST`, `GET /selections` | Saves a selection, from a `name`, a `filter`, and an optional `sort` and `retract_height_mm`, or lists them |
 | `GET`, `PUT`, `DELETE /selections/:id` | Shows, replaces or deletes a selection |
-| `POST /selections/:id/sequences` | Makes a sequence from the library as it is now, and keeps it |
+| `POST /selections/:id/sequences` | Makes a sequence from the library as it is now, and keeps it. It takes no body, or `{}` |
 | `GET /sequences` | Lists the sequences, newest first, without their steps |
 | `GET`, `DELETE /sequences/:id` | Shows or deletes a sequence |
 | `GET /sequences/:id/changes` | Says whether a sequence is current, and which seams differ |
@@ -126,6 +126,7 @@ Its sequences then retract to that height, which their steps and sheets show as 
 to the highest of those instead.
 
 - It's written like a fixture's height. Omitting it or sending `null` means none, in a PUT too.
+- It can't go in the request for a sequence, where any body but an empty JSON object gets 400.
 - A sequence keeps the `retract_height_mm` that its selection had, and shows it beside its filter
   and sort. Both show `null` if there's none.
 - Filters and sorts can't name it. There, `safe_height_mm` is the fixture's.
@@ -219,6 +220,7 @@ seams that a filter matches is only tested, and so is storing data and finding i
   How long a reply takes isn't compared.
 - That a write with a parameter that its route doesn't take, such as a misspelt `dry_run`, is
   refused and changes nothing. Every route is tried.
+- That a request for a sequence is refused unless it has no body, or an empty JSON object.
 - Retries, and programmers who act at the same time.
 - That others are still served while one programmer keeps any route busy.
 

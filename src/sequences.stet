@@ -126,12 +126,23 @@ fn is_current(caller: Programmer, edit tx: Tx, sequence: Sequence) -> Bool {
   planner.plan(selected, sequence.retract_height_mm) == sequence.steps.value.value
 }
 
+// A sequence takes all of its settings from its selection, so one in the request would be lost.
+data NoSettings is Json {}
+
 // This is one transaction, so it sees the selection, the seams and the fixtures at one moment.
-fn add_sequence(caller: Programmer, edit tx: Tx, id: Int) -> Created<Sequence> {
+fn add_sequence(
+  caller: Programmer,
+  edit tx: Tx,
+  id: Int,
+  body: http.Body,
+  settings: http.Later<NoSettings>,
+) -> Created<Sequence> {
   // The selection is used as it was saved.
   claim before save(_, _, selection, _) {
     any Tx.find<Selection>(_, _, _) returned found { found == selection }
   }
+
+  if not body.bytes.is_empty() { _ = settings.read() }
 
   selection = error.found(tx.find<Selection>(access.own_selections(caller), id))
   selected = select_seams(caller, edit tx, selection.filter, selection.sort)
