@@ -1291,6 +1291,27 @@ test "a sequence is made exactly when its request has no body or an empty object
   })
 }
 
+// Adds a last column to sheet_a. Its rows are W20, W10 and W30.
+fn sheet_a_with(name: Str, cells: [Str]) -> Text {
+  lines = sheet_a.lines()
+  "{lines[0]},{name}\n" + List.filled_by(3, row => "{lines[row + 1]},{cells[row]}\n").join("")
+}
+
+const no_difference: Str = `{"added":[],"changed":[],"removed":[],"unchanged":3}`
+
+test "a sheet's safe heights have to be the one that the load leaves" {
+  with_sheet_a(ann => {
+    sheet = sheet_a_with("safe_height_mm", ["500", "", "5.000004E2"])
+    expect problems_in(load(ann, "F12", sheet)) == "2:safe_height_mm 4:safe_height_mm"
+    expect load(ann, "F12&safe_height_mm=500&dry_run=true", sheet).body == no_difference
+    expect load(ann, "F13", sheet).status() == 404
+
+    as_it_is = sheet_a_with("safe_height_mm", ["", "300", ""])
+    expect problems_in(load(ann, "F12&safe_height_mm=500", as_it_is)) == "3:safe_height_mm"
+    expect load(ann, "F12", as_it_is).body == no_difference
+  })
+}
+
 // ## Against a plain model
 
 // Replaces a seam. That also moves its row, so that the table doesn't stay in order of id.
