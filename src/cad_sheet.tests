@@ -57,6 +57,28 @@ test "limits apply to the rounded numbers" {
     == cad_header.split(',').list()[3..].map(column => "2:{column}").join(" ")
 }
 
+// A row's height is missing, or is so many ten-thousandths from the fixture's 100 mm.
+type Offset = Int where -12 <= it <= 12
+
+test "a row is refused exactly when it gives another safe height" (
+  first: Offset?,
+  rest: List<Offset?>,
+) {
+  var sheet = "safe_height_mm,{cad_header}\n", wrong = List<Text>()
+  for at, offset in [first] + rest {
+    sheet.add("{offset.map(by => "{1_000_000 + by}e-4") else ""},{at}{row}\n")
+    if offset is some(by) and not (-5 <= by < 5) { wrong.push("{at + 2}:safe_height_mm") }
+  }
+
+  expect faults(sheet) == wrong.first_items(100).join(" ")
+}
+
+test "a safe height has to be a number, in just one column" {
+  cell = each(" ", " 100", "100 mm", "null", "-100", "0", "1e30")
+  expect faults("{cad_header},safe_height_mm\n{row},{cell}") == "2:safe_height_mm"
+  expect faults("safe_height_mm,{cad_header},safe_height_mm\n100,{row},100") == "1:safe_height_mm"
+}
+
 test "a repeated label is blamed on its later rows, even if the first has other problems" {
   expect faults("{cad_header}\n{row.replace("flip", "up")}\n{row}\nw{row}\n{row}")
     == "2:wrist 3:label 5:label"

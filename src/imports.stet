@@ -52,6 +52,13 @@ fn load(caller: Programmer, edit tx: Tx, wanted: Wanted, sheet: http.Body) -> Ou
   // A dry run or a bad sheet writes nothing.
   claim before Db.write() { not wanted.dry_run and cad_sheet.read returned _ }
 
+  // The fixture is saved with the name and the height that its sheet was checked against.
+  claim before fixtures.save(_, _, name, height) {
+    any cad_sheet.read(_, checked_name, checked_height) returned _ {
+      checked_name == name and checked_height == height
+    }
+  }
+
   safe_height_mm = wanted.safe_height_mm else error.found(
     tx.one<Coordinate>(
       "select safe_height_mm from {access.fixtures(caller)} where name = {wanted.fixture}"
