@@ -35,6 +35,8 @@ The owner has settled the earlier ones, and their answers are at the end.
 14. Setting a `retract_height_mm` changes no fixture, and nobody else's sequences.
 15. A write that carries a parameter that its route doesn't take changes nothing, and nor does a
     request that's refused for its body, its sheet or its filter.
+16. A load never succeeds if its sheet's columns give another fixture, or another safe height than
+    the fixture is left with.
 
 ## Other rules
 - Ties go by rising seam id even if the sort is descending, unless the sort itself has `-id`.
@@ -56,7 +58,7 @@ The owner has settled the earlier ones, and their answers are at the end.
   the four are loads.
 - Positions are in the cell's frame, with z up, and within 1,000,000 mm of its origin. Angles are
   from -360 to 360 degrees. A number with more than three decimal places is refused, not rounded,
-  except in a CAD sheet's cells. So a load's `safe_height_mm` isn't rounded.
+  except in a CAD sheet's cells. So a load's `safe_height_mm` parameter isn't rounded.
 - A seam's length is the straight line between its ends, rounded to 0.001 mm, and filters and sorts
   use that rounded value. It may be 0, as for a tack.
 - A seam's fixture has to be in the library. A fixture can't be renamed, or deleted while it has
@@ -72,9 +74,9 @@ The owner has settled the earlier ones, and their answers are at the end.
   A `label` of `null` gets 400.
 - A CAD sheet's column names and cells are read as they're written, with their case and any spaces.
   Only an empty line is blank. A load doesn't look at the request's content type.
-- Bytes that aren't UTF-8 count as broken CSV. A repeated `fixture` column is a problem of the
-  header's, where missing columns come after repeated ones. A sheet of more than 10,000 rows has a
-  problem at its 10,001st, and isn't checked further.
+- Bytes that aren't UTF-8 count as broken CSV. A repeated `fixture` or `safe_height_mm` column is a
+  problem of the header's, where missing columns come after repeated ones. A sheet of more than
+  10,000 rows has a problem at its 10,001st, and isn't checked further.
 - A weld counts as changed if any value that it shows has changed, including its label. A seam that
   was removed and loaded again has a new id, so sequences that welded it stay outdated.
 

@@ -104,10 +104,11 @@ not. The reply has labels in byte order, and a count:
 - The sheet is comma-separated UTF-8, of up to 4 MiB (else 413) and 10,000 rows (else 422). It may
   have a byte-order mark, CRLF and blank lines.
 - It needs the columns above, in any order. If it has a `fixture` column, every row has to name this
-  fixture. Other columns are ignored.
+  fixture. If it has a `safe_height_mm` column, each cell has to be empty, or the height that the
+  fixture will have after the load. That column never sets the height. Other columns are ignored.
 - Its numbers may have exponents, and are rounded to 0.001, halves away from zero, before any check.
-- `safe_height_mm` changes the height in the same step, or creates the fixture. Without it, an
-  unknown fixture gets 404.
+- The parameter `safe_height_mm` changes the height in the same step, or creates the fixture.
+  Without it, an unknown fixture gets 404.
 - `dry_run=true` gives the same reply or refusal, and changes nothing.
 - A bad sheet gets 422 `bad_sheet`, with its first 100 `problems`, by line and then left to right.
   Each has the `line` where its row begins, a `column` and an `error`. The column is `""` for broken
@@ -185,6 +186,8 @@ seams that a filter matches is only tested, and so is storing data and finding i
   it plans nothing (src/revision.stet). Carrying out that plan is only tested.
 - A load writes nothing if it has `dry_run=true`, or if it found a problem in the sheet
   (src/imports.stet).
+- A load saves its fixture with the name and the safe height that its sheet was checked against
+  (src/imports.stet). That the check finds each row that gives another is only tested.
 - Every route asks only for the signed-in account's selections and sequences, and no code has a way
   to everyone's (src/main.stet). That no reply gives something away is only tested. An admin can
   still issue a token for any account, and use it to see or change that account's work.

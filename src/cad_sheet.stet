@@ -38,9 +38,10 @@ fn problem(line: Int, column: Str, why: Sentence) -> Problem {
 
 // ## The header
 
-// The columns that are read. A sheet needs all but `fixture`.
+// The columns that are read.
 type Column =
   | fixture
+  | safe_height_mm
   | label
   | process
   | wrist
@@ -53,6 +54,9 @@ type Column =
   | travel_angle_deg
   | work_angle_deg
 
+// These are only compared with the load's own, so a sheet needn't have them.
+const optional_columns: List<Column> = [:fixture, :safe_height_mm]
+
 // The positions are from left to right.
 data Header { line: Int, width: Size, positions: Map<Column, Size> }
 
@@ -63,7 +67,8 @@ fn read_header(line: Int, names: [Text]) -> Header {
     if positions.has(column) { repeated.push_unique(column) } else { positions[column] = at }
   }
 
-  missing = Column.all.filter(column => column != :fixture and not positions.has(column))
+  missing =
+    Column.all.filter(column => not optional_columns.has(column) and not positions.has(column))
   problems = repeated.map(column => problem(line, column.name, "is in the header more than once"))
     + missing.map(column => problem(line, column.name, "is missing from the header"))
   if not problems.is_empty() { fail BadSheet { problems } }
@@ -120,6 +125,9 @@ fn Reader.read_cell(edit self, edit entry: Entry, column: Column, cell: Str) {
   match column {
     :fixture => if cell != @fixture {
       fail BadCell { why: "isn't the fixture that's being loaded" }
+    }
+    :safe_height_mm => if not cell.is_empty() and number_in<Millimeters>(cell) != @safe_height_mm {
+      fail BadCell { why: "isn't the fixture's safe height, which a sheet can't set" }
     }
     :label => {
       entry.label = name_in(cell)

@@ -447,11 +447,20 @@ pub fn is_for(row: Draft, seam: Stored) -> Bool {
   row.fixture == seam.draft.fixture and row.label == seam.label()
 }
 
-// Its columns are in any order.
+// Its columns are in any order. Some of its rows give the fixture's safe height.
 pub fn cad_sheet(edit rng: Rng, rows: [Draft]) -> Text {
-  var columns = "fixture,{cad_header}".split(',').map(name => copy name)
+  var columns = "fixture,safe_height_mm,{cad_header}".split(',').map(name => copy name)
   rng.shuffle(edit columns)
-  lines = rows.map(draft => columns.map(name => weld(Stored { id: 0, draft }).cell(name)).join(","))
+  var lines = List<Text>()
+  for draft in rows {
+    var row = weld(Stored { id: 0, draft })
+    if rng.below(2) == 0 {
+      row.values.push(("safe_height_mm", :thousandths(safe_height(draft).units)))
+    }
+
+    lines.push(columns.map(name => row.cell(name)).join(","))
+  }
+
   "{columns.join(",")}\n{lines.join("\n")}"
 }
 
