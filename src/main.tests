@@ -1312,6 +1312,19 @@ test "a sheet's safe heights have to be the one that the load leaves" {
   })
 }
 
+test "another fixture's sheet is refused however its column is headed" {
+  with_sheet_a(ann => {
+    for name in ["Fixture", " FIXTURE "] {
+      expect problems_in(load(ann, "F12", sheet_a_with(name, ["F12", "F13", "F12"]))) == "3:fixture"
+    }
+
+    own = sheet_a_with("Fixture", ["F12"; 3]).replace("label", "Label")
+    expect load(ann, "F12", own).body == no_difference
+    twice = sheet_a_with("fixture,Fixture", ["F12,F12"; 3])
+    expect problems_in(load(ann, "F12", twice)) == "1:fixture"
+  })
+}
+
 // ## Against a plain model
 
 // Replaces a seam. That also moves its row, so that the table doesn't stay in order of id.
