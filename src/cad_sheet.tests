@@ -1,3 +1,4 @@
+import random { Rng }
 import ./helpers { cad_header }
 
 const row: Str = "W1,mig,flip,1,2,3,4,5,6,7,8"
@@ -90,6 +91,37 @@ test "the header's problems are on its line" {
   expect faults("\n{cad_header.replace("wrist", "Wrist")}\n{row}") == "2:wrist"
   expect faults("fixture,wrist,{cad_header.replace("label", "wrist")},fixture\n")
     == "1:wrist 1:fixture 1:label"
+}
+
+// Puts any of a name's letters in upper case, and any spaces around it.
+fn respelt(edit rng: Rng, name: Str) -> Text {
+  spaces: List<Str> = ["", "", " ", "   ", "\t", "\u{a0}"]
+  var text = copy spaces[rng.below(spaces.size)]
+  for letter in name.chars {
+    text.add(if rng.below(2) == 0 { "{letter}" } else { "{letter}".upper_ascii() })
+  }
+
+  text + spaces[rng.below(spaces.size)]
+}
+
+const all_names: List<Str> = ["fixture", "safe_height_mm"] + cad_header.split(',').list()
+
+test "every column is read whatever its name's case and spaces, and its cells as written" (
+  seed: u32,
+) {
+  var rng = random.new(seed)
+  header = all_names.map(name => respelt(edit rng, name)).join(",")
+  expect read("{header}\nF12,100,{row}", "F12", 100) == read("{cad_header}\n{row}", "F12", 100)
+  expect faults("{header}\nf12,500,W1 , mig,Flip,1 ,2 ,3 ,4 ,5 ,6 ,7 ,8 ")
+    == all_names.map(name => "2:{name}").join(" ")
+
+  for name in all_names {
+    expect faults("{header},{respelt(edit rng, name)}\nF12,100,{row},") == "1:{name}"
+  }
+}
+
+test "other names are ignored, even if they're alike or repeated" {
+  expect faults("{cad_header},note, Note,fix ture,fixtures,wor\u{212a}_angle_deg\n{row},,,,,") == ""
 }
 
 test "checking goes on after a row with the wrong number of cells" {
