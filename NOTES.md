@@ -72,8 +72,10 @@ The owner has settled the earlier ones, and their answers are at the end.
   first.
 - A seam that's moved to another fixture takes its label along, and gets 409 if that's taken there.
   A `label` of `null` gets 400.
-- A CAD sheet's column names and cells are read as they're written, with their case and any spaces.
-  Only an empty line is blank. A load doesn't look at the request's content type.
+- The spaces around a column's name may be any whitespace, such as tabs or no-break spaces. An
+  ignored column may be repeated.
+- A cell of only spaces isn't empty, and only an empty line is blank. A load doesn't look at the
+  request's content type.
 - Bytes that aren't UTF-8 count as broken CSV. A repeated `fixture` or `safe_height_mm` column is a
   problem of the header's, where missing columns come after repeated ones. A sheet of more than
   10,000 rows has a problem at its 10,001st, and isn't checked further.

@@ -106,6 +106,8 @@ not. The reply has labels in byte order, and a count:
 - It needs the columns above, in any order. If it has a `fixture` column, every row has to name this
   fixture. If it has a `safe_height_mm` column, each cell has to be empty, or the height that the
   fixture will have after the load. That column never sets the height. Other columns are ignored.
+- A column's name may have any ASCII case, and spaces around it, so `Fixture` beside `fixture` is a
+  repeated column. Problems give the lower-case name. Cells are read as they're written.
 - Its numbers may have exponents, and are rounded to 0.001, halves away from zero, before any check.
 - The parameter `safe_height_mm` changes the height in the same step, or creates the fixture.
   Without it, an unknown fixture gets 404.

@@ -4,6 +4,7 @@ import error { Sentence }
 import json { Json }
 import sql { Row }
 import system { no_limit }
+import unicode
 import ./cad_number
 import ./values { Angle, Coordinate, Degrees, Label, Millimeters, Name, Wrist }
 
@@ -60,10 +61,12 @@ const optional_columns: List<Column> = [:fixture, :safe_height_mm]
 // The positions are from left to right.
 data Header { line: Int, width: Size, positions: Map<Column, Size> }
 
+fn usual_name(written: Str) -> Text { unicode.trim(written).lower_ascii() }
+
 fn read_header(line: Int, names: [Text]) -> Header {
   var positions = Map<Column, Size>(), repeated = List<Column>()
   for at, name in names {
-    column = Column.from_name(name) else continue
+    column = Column.from_name(usual_name(name)) else continue
     if positions.has(column) { repeated.push_unique(column) } else { positions[column] = at }
   }
 

@@ -88,7 +88,7 @@ test "a repeated label is blamed on its later rows, even if the first has other 
 test "the header's problems are on its line" {
   expect faults(each("", "\u{feff}", "\n\n", cad_header, "{cad_header}\r\n\r\n")) == "1:"
   expect faults("\n\n{cad_header}\n") == "3:"
-  expect faults("\n{cad_header.replace("wrist", "Wrist")}\n{row}") == "2:wrist"
+  expect faults("\n{cad_header.replace("wrist", "wrists")}\n{row}") == "2:wrist"
   expect faults("fixture,wrist,{cad_header.replace("label", "wrist")},fixture\n")
     == "1:wrist 1:fixture 1:label"
 }

@@ -447,7 +447,8 @@ pub fn is_for(row: Draft, seam: Stored) -> Bool {
   row.fixture == seam.draft.fixture and row.label == seam.label()
 }
 
-// Its columns are in any order. Some of its rows give the fixture's safe height.
+// Its columns are in any order, and in either case. Some of its rows give the fixture's safe
+// height.
 pub fn cad_sheet(edit rng: Rng, rows: [Draft]) -> Text {
   var columns = "fixture,safe_height_mm,{cad_header}".split(',').map(name => copy name)
   rng.shuffle(edit columns)
@@ -461,7 +462,8 @@ pub fn cad_sheet(edit rng: Rng, rows: [Draft]) -> Text {
     lines.push(columns.map(name => row.cell(name)).join(","))
   }
 
-  "{columns.join(",")}\n{lines.join("\n")}"
+  names = columns.map(name => pick(edit rng, [copy name, " {name.upper_ascii()} "]))
+  "{names.join(",")}\n{lines.join("\n")}"
 }
 
 // The cells that aren't below their fixture's safe height, such as "2:end_z_mm".
