@@ -1325,6 +1325,20 @@ test "another fixture's sheet is refused however its column is headed" {
   })
 }
 
+test "a sequence's own sheet doesn't load" {
+  with_sheet_a(ann => {
+    for filter in [`fixture = "F12" and wrist = "no_flip"`, `fixture = "F12"`] {
+      refusal = load(ann, "F12", get_sheet(ann, make_sequence(ann, filter, "label")).body)
+      expect problems_in(refusal) == "1:" and refusal.text_at("code") == "bad_sheet"
+      expect refusal.text_at("problems.0.error").contains("a sequence's sheet")
+    }
+
+    for name in ["step", "action"] {
+      expect load(ann, "F12", sheet_a_with(name, ["1", "2", "3"])).body == no_difference
+    }
+  })
+}
+
 // ## Against a plain model
 
 // Replaces a seam. That also moves its row, so that the table doesn't stay in order of id.
