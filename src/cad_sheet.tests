@@ -120,6 +120,20 @@ test "every column is read whatever its name's case and spaces, and its cells as
   }
 }
 
+test "a header with step and action has just that problem, and either alone is ignored" (
+  seed: u32,
+) {
+  var rng = random.new(seed)
+  (step, action) = (respelt(edit rng, "step"), respelt(edit rng, "action"))
+  for name in [step, action] { expect faults("{name},{cad_header},{name}\n1,{row},x") == "" }
+
+  // Any of the other columns may be missing or repeated.
+  var names = List.filled_by(rng.below(30), _ => copy all_names[rng.below(all_names.size)])
+  names += [step, action]
+  rng.shuffle(edit names)
+  expect faults("\n{names.join(",")}\n{row}") == "2:"
+}
+
 test "other names are ignored, even if they're alike or repeated" {
   expect faults("{cad_header},note, Note,fix ture,fixtures,wor\u{212a}_angle_deg\n{row},,,,,") == ""
 }

@@ -1457,6 +1457,23 @@ test "loads, and what they do to sequences, match a plain model's" (seed: u32) {
   })
 }
 
+test "no sheet that the server sends can be loaded" (seed: u32) {
+  set_time_limit(120s)
+  with_programmer(ann => {
+    var rng = random.new(seed)
+    library = fill_library(ann, edit rng)
+    filled = library_text(ann)
+    for _ in 0..15 {
+      request = model.any_request(edit rng, library)
+      made = make_sequence(ann, request.filter(), request.sort(), request.height())
+      fixture = model.fixtures[rng.below(model.fixtures.size)].0
+      expect problems_in(load(ann, fixture.percent_encode(), get_sheet(ann, made).body)) == "1:"
+    }
+
+    expect library_text(ann) == filled
+  })
+}
+
 // ## Every route
 // These tests find the routes by themselves, so they cover any that are added.
 
