@@ -108,14 +108,16 @@ not. The reply has labels in byte order, and a count:
   fixture will have after the load. That column never sets the height. Other columns are ignored.
 - A column's name may have any ASCII case, and spaces around it, so `Fixture` beside `fixture` is a
   repeated column. Problems give the lower-case name. Cells are read as they're written.
+- A header with both `step` and `action` is a sequence's sheet, which is refused with just that
+  problem. Either column alone is ignored.
 - Its numbers may have exponents, and are rounded to 0.001, halves away from zero, before any check.
 - The parameter `safe_height_mm` changes the height in the same step, or creates the fixture.
   Without it, an unknown fixture gets 404.
 - `dry_run=true` gives the same reply or refusal, and changes nothing.
 - A bad sheet gets 422 `bad_sheet`, with its first 100 `problems`, by line and then left to right.
   Each has the `line` where its row begins, a `column` and an `error`. The column is `""` for broken
-  CSV, a wrong number of cells or a wrong number of rows. Checking stops at a bad header or broken
-  CSV.
+  CSV, a sequence's sheet, a wrong number of cells or a wrong number of rows. Checking stops at a
+  bad header or broken CSV.
 
 ## A selection's retract height
 
@@ -214,7 +216,7 @@ seams that a filter matches is only tested, and so is storing data and finding i
   `changes` uses it, and that setting it changes no fixture and nobody else's sequences.
 - Storing a sequence, finding it again and sending it or its sheet, up to the largest that's allowed.
 - Reading a CAD sheet, rounding its numbers and finding its problems. The largest sheet's numbers
-  are compared with Python's `decimal`.
+  are compared with Python's `decimal`, and generated sequences' own sheets are all refused.
 - That carrying out a load's plan leaves exactly the sheet's rows, with other fixtures untouched.
   The reply, the library afterwards and each sequence's `changes` are compared with the model's.
 - That a load is whole or not done, and no sequence mixes two revisions. That rests on Postgres's

@@ -63,7 +63,16 @@ data Header { line: Int, width: Size, positions: Map<Column, Size> }
 
 fn usual_name(written: Str) -> Text { unicode.trim(written).lower_ascii() }
 
+// A sequence's sheet has every column that a load needs, but only the seams that it welds.
+fn is_of_a_sequence(names: [Text]) -> Bool {
+  ["step", "action"].all(mark => names.any(name => usual_name(name) == mark))
+}
+
 fn read_header(line: Int, names: [Text]) -> Header {
+  if is_of_a_sequence(names) {
+    fail BadSheet { problems: [problem(line, "", "this is a sequence's sheet, not a CAD sheet")] }
+  }
+
   var positions = Map<Column, Size>(), repeated = List<Column>()
   for at, name in names {
     column = Column.from_name(usual_name(name)) else continue
