@@ -1339,6 +1339,74 @@ test "a sequence's own sheet doesn't load" {
   })
 }
 
+// Tries the filter wherever one can be sent. The selection has to be left as it is.
+fn expect_bad_wrist(client: TestClient, selection: Reply, filter: Str) {
+  selections = client.get("/selections").body
+  for refusal in [
+    post_selection(client, filter),
+    client.put(selection_path(selection), selection_body(filter)),
+    search(client, filter),
+  ] {
+    expect_400(refusal, naming: "flip or no_flip")
+  }
+
+  expect client.get("/selections").body == selections
+}
+
+test "a filter with a mistyped wrist is refused" {
+  with_sheet_a(ann => {
+    saved = post_selection(ann, "true")
+    for filter in [
+      `wrist in ("flip", "no-flip")`,
+      `wrist != "noflip"`,
+      `"flop" = wrist`,
+      `fixture = "F12" and not (wrist = "Flip")`,
+      `wrist not in ('flop')`,
+      "true or `wrist` = ''",
+      "not ".repeat(90) + `wrist = "flop"`,
+    ] {
+      expect_bad_wrist(ann, saved, filter)
+    }
+
+    expect listed_ids(search(ann, `wrist in ("flip", "no_flip")`)) == [1, 2, 3]
+    expect listed_ids(search(ann, `wrist contains "no"`)) == [2, 3]
+    expect listed_ids(search(ann, `wrist != process and wrist != null`)) == [1, 2, 3]
+    expect make_sequence(ann, `process = "laser"`).json_at("steps") == "[]"
+  })
+}
+
+// Gives a selection a filter that an earlier version would have saved.
+fn force_filter(selection: Reply, filter: Str) {
+  tamper("update selection set \"filter\" = {filter} where id = {selection.int_at("id")}")
+}
+
+test "a selection and a sequence that were saved with a mistyped wrist still work" {
+  with_sheet_a(ann => {
+    (selection, filter) = (post_selection(ann, "true", "label"), `wrist != "noflip"`)
+    plain = post_sequence(ann, selection)
+    force_filter(selection, filter)
+    tamper("""
+      insert into weld_sequence (id, owner_id, name, filter, sort, steps)
+      select 1, owner_id, name, {filter}, sort, steps from weld_sequence
+      """)
+
+    old_sequence = ann.get("/sequences/1")
+    for (list, shown) in [
+      ("/selections", ann.get(selection_path(selection))),
+      ("/sequences", old_sequence),
+    ] {
+      expect shown.text_at("filter") == filter and listed_ids(ann.get(list)).has(shown.int_at("id"))
+    }
+
+    expect is_current(ann, old_sequence)
+    expect get_sheet(ann, old_sequence).bytes() == get_sheet(ann, plain).bytes()
+    expect outline(post_sequence(ann, selection)) == retracting_to("300.000")
+
+    // Saving it again is refused, as it would be for a new one.
+    expect_bad_wrist(ann, selection, filter)
+  })
+}
+
 // ## Against a plain model
 
 // Replaces a seam. That also moves its row, so that the table doesn't stay in order of id.
