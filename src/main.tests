@@ -1460,6 +1460,31 @@ test "sequences and their sheets match a plain model's" (seed: u32) {
   })
 }
 
+test "a new filter is refused exactly when it mistypes a wrist, and a saved one still runs" (
+  seed: u32,
+) {
+  set_time_limit(120s)
+  with_programmer(ann => {
+    var rng = random.new(seed)
+    library = fill_library(ann, edit rng)
+    saved = post_selection(ann, "true")
+    for _ in 0..40 {
+      request = model.any_request_about_wrists(edit rng)
+      if request.mistypes_a_wrist() {
+        expect_bad_wrist(ann, saved, request.filter())
+        force_filter(saved, request.filter())
+      } else {
+        expect search(ann, request.filter()).status() == 200
+        expect post_selection(ann, request.filter()).status() == 201
+        expect ann.put(selection_path(saved), selection_body(request.filter())).status() == 200
+      }
+
+      made = post_sequence(ann, saved)
+      expect made.json_at("steps") == request.steps_json(library) and is_current(ann, made)
+    }
+  })
+}
+
 test "a sequence's changes, and whether its sheet is refused, match a plain model's" (seed: u32) {
   set_time_limit(120s)
   with_programmer(ann => {

@@ -209,6 +209,7 @@ const patterns: List<Text> = [
 type Condition =
   | anything
   | compare(Field, Relation, Value)
+  | mirrored(Value, Relation, Field)
   | one_of(Field, List<Value>)
   | search(Field, Search, Text)
   | opposite(Condition)
@@ -219,6 +220,7 @@ fn Condition.holds(self, seam: Stored) -> Bool {
   match self {
     :anything => true
     :compare(field, relation, value) => relation.holds(field.of(seam), value)
+    :mirrored(value, relation, field) => relation.holds(value, field.of(seam))
     :one_of(field, values) => values.has(field.of(seam))
     :search(field, search, pattern) => search.finds(field.of(seam).plain(), pattern)
     :opposite(inner) => not inner.holds(seam)
@@ -231,6 +233,7 @@ fn Condition.text(self) -> Text {
   match self {
     :anything => "true"
     :compare(field, relation, value) => "{field.name} {relation.symbol} {value.literal()}"
+    :mirrored(value, relation, field) => "{value.literal()} {relation.symbol} {field.name}"
     :one_of(field, values) => "{field.name} in ({values.map(value => value.literal()).join(", ")})"
     :search(field, search, pattern) => "{field.name} {search.name} {Value.text(pattern).literal()}"
     :opposite(inner) => "not ({inner.text()})"
@@ -264,6 +267,39 @@ fn any_condition(edit rng: Rng, library: [Stored], depth: Int) -> Condition {
   }
 }
 
+const wrists: List<Value> = [:text("flip"), :text("no_flip")]
+
+fn Condition.mistypes_a_wrist(self) -> Bool {
+  match self {
+    :compare(field, relation, value) | :mirrored(value, relation, field) =>
+      field == :wrist and relation is :equal | :unequal and not wrists.has(value)
+    :one_of(field, values) => field == :wrist and values.any(value => not wrists.has(value))
+    :anything | :search(_, _, _) => false
+    :opposite(inner) => inner.mistypes_a_wrist()
+    :both(a, b) | :either(a, b) => a.mistypes_a_wrist() or b.mistypes_a_wrist()
+  }
+}
+
+// About half of its texts are wrists, and the rest are nearly. Some are compared with another
+// field.
+fn any_wrist_condition(edit rng: Rng, depth: Int) -> Condition {
+  field = pick<Field>(edit rng, [:wrist, :wrist, :wrist, :process])
+  relation = pick(edit rng, Relation.all[..] + [Relation.equal, :unequal])
+  values = wrists + wrists + ["Flip", "no-flip", "flip ", ""].map(text => Value.text(text))
+  value = pick(edit rng, values)
+  match rng.below(if depth == 0 { 4 } else { 10 }) {
+    0 => :compare(field, relation, value)
+    1 => :mirrored(value, relation, field)
+    2 => :one_of(field, [value, pick(edit rng, values)])
+    3 => :search(field, pick(edit rng, Search.all), value.plain())
+    4 | 5 => :opposite(any_wrist_condition(edit rng, depth - 1))
+    6 | 7 =>
+      :both(any_wrist_condition(edit rng, depth - 1), any_wrist_condition(edit rng, depth - 1))
+    else =>
+      :either(any_wrist_condition(edit rng, depth - 1), any_wrist_condition(edit rng, depth - 1))
+  }
+}
+
 // ## Selections
 
 data SortKey { field: Field, is_descending: Bool }
@@ -294,6 +330,10 @@ pub fn any_request(edit rng: Rng, library: [Stored]) -> Request {
   request
 }
 
+pub fn any_request_about_wrists(edit rng: Rng) -> Request {
+  Request { condition: any_wrist_condition(edit rng, depth: 3) }
+}
+
 // Sorts by the field each way, and compares it in each way with its middle value.
 pub fn requests_about(field: Field, library: [Stored]) -> List<Request> {
   var values = library.map(seam => field.of(seam))
@@ -306,6 +346,8 @@ pub fn requests_about(field: Field, library: [Stored]) -> List<Request> {
 }
 
 pub fn Request.filter(self) -> Text { @condition.text() }
+
+pub fn Request.mistypes_a_wrist(self) -> Bool { @condition.mistypes_a_wrist() }
 
 pub fn Request.sort(self) -> Text {
   @keys.map(key => "{if key.is_descending { "-" } else { "" }}{key.field.name}").join(",")
