@@ -37,6 +37,8 @@ The owner has settled the earlier ones, and their answers are at the end.
     request that's refused for its body, its sheet or its filter.
 16. A load never succeeds if its sheet's columns give another fixture, or another safe height than
     the fixture is left with.
+17. Saved sequences keep their steps, sheets and `changes`, even if their filter would be refused
+    today.
 
 ## Other rules
 - Ties go by rising seam id even if the sort is descending, unless the sort itself has `-id`.
@@ -44,7 +46,8 @@ The owner has settled the earlier ones, and their answers are at the end.
   from lower, while `contains`, `starts_with` and `like` ignore it in ASCII letters.
 - A selection is refused when it's saved if it's blank, malformed, names an unknown field, or has
   about 500 comparisons and sort keys. An `in` counts as one for ids or text, but each length,
-  position or angle in it counts. Its values aren't checked, so `wrist = "flop"` picks nothing.
+  position or angle in it counts.
+- A PUT of a selection that was saved with a mistyped wrist is refused until it mends the filter.
 - A selection that picks nothing gives a sequence with no steps.
 - A selection's `retract_height_mm` isn't compared with any fixture when it's saved, since its seams
   and their fixtures can change. Raising a fixture above it outdates a sequence that welds that

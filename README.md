@@ -156,6 +156,10 @@ A filter has comparisons (`=`, `!=`, `<`, `<=`, `>`, `>=`, `in (…)`, `contains
 `like`), joined by `and`, `or`, `not` and parentheses. Text goes in quotes, as in `wrist = "flip"`.
 The filter `true` selects every seam.
 
+Saving a selection or listing seams gets 400 if the filter compares `wrist`, by `=`, `!=` or `in`,
+with a text other than `flip` or `no_flip`. A selection or a sequence that already has such a filter
+still works. Other fields' values aren't checked, so `process = "mgi"` just picks nothing.
+
 A sort order is a list of fields such as `wrist,-length_mm`, where a minus sign means descending.
 
 ## What's proved and what's tested
@@ -212,6 +216,8 @@ seams that a filter matches is only tested, and so is storing data and finding i
 - That the query returns every seam that the filter matches and no other, with its rounded length
   and its fixture's safe height. Sequences and sheets are compared with a plain model's, value for
   value, on every field and on generated seams, filters, sorts and retract heights.
+- That a new filter is refused exactly when it mistypes a wrist, and that a saved one still runs.
+  Both are compared with the model, on generated filters.
 - That a selection's retract height is saved and shown as it was sent, that a sequence keeps it and
   `changes` uses it, and that setting it changes no fixture and nobody else's sequences.
 - Storing a sequence, finding it again and sending it or its sheet, up to the largest that's allowed.

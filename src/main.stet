@@ -18,6 +18,7 @@ import ./fixtures
 import ./imports
 import ./planner
 import ./seams
+import ./search
 import ./selections
 import ./sequences
 import ./sheet
@@ -45,6 +46,9 @@ claim never uses tables.OfMember.writable except [
 
 // No other route makes a sheet, so none skips the check that its sequence is current.
 claim never uses sheet.of except [sequences.download_sheet]
+
+// Only a sequence's filter, which was saved earlier, runs without the check of its wrists.
+claim never uses search.query except [search.new_query, sequences.select_seams]
 
 // Every route that reaches selections or sequences asks for the rows of its own caller.
 claim before tables.OfMember.writable(member, _) inside http.run_route {

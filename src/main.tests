@@ -539,7 +539,7 @@ test "a sequence has the selected seams in order, with a retract at each wrist f
     expect outline(make_sequence(ann, "true", "wrist")) == "3 5 no_flip@800.000 1 2 4"
     expect outline(make_sequence(ann, "id = 3")) == "3"
     expect make_sequence(ann, "false").json_at("steps") == "[]"
-    expect make_sequence(ann, `wrist = "flop"`).json_at("steps") == "[]"
+    expect make_sequence(ann, `process = "flop"`).json_at("steps") == "[]"
     expect ann.post("/selections/99/sequences", "").status() == 404
   })
 }

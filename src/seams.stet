@@ -23,7 +23,7 @@ data Wanted is http.Query { filter: Text? = none, sort: Text = "" }
 
 // This also lets a programmer try a selection before saving it.
 fn list_seams(caller: Programmer, wanted: Wanted, paging: owned.Wanted<100>) -> Page<Seam> {
-  search.query(caller, wanted.filter else "true", wanted.sort).page<Seam>(paging.page())
+  search.new_query(caller, wanted.filter else "true", wanted.sort).page<Seam>(paging.page())
 }
 
 fn show_seam(caller: Programmer, id: Int) -> Seam {

@@ -1,10 +1,11 @@
 // Turns a selection's filter and sort order into a query on the library.
 import error
-import filters
+import filters { Filter }
 import sql
 import server/db_query { column }
 import ./access { Programmer }
 import ./planner { Selected }
+import ./values { Wrist }
 
 // Its rows can be read as a Selected or as a Seam. Fails with 400 if the filter or the sort order
 // is invalid.
@@ -15,6 +16,32 @@ pub fn query(caller: Programmer, filter: Str, sort: Str) -> db_query.Query {
   // Left to itself, db_query breaks the ties of a descending sort by falling id.
   order.push(filters.Sort { path: ["id"] })
   db_query.build("seams", condition, order, _ => library(caller))
+}
+
+// Like `query`, for a filter that a programmer has just sent. It also refuses a mistyped wrist,
+// which a saved filter may have and still has to run with.
+pub fn new_query(caller: Programmer, filter: Str, sort: Str) -> db_query.Query {
+  built = query(caller, filter, sort)
+  if mistypes_a_wrist(filters.parse(filter)) {
+    fail error.with_field(error.bad_request("a wrist must be flip or no_flip"), "filter")
+  }
+
+  built
+}
+
+// The parser reads `a != b` as `not a = b`, and limits how deep a filter is nested.
+fn mistypes_a_wrist(filter: Filter) -> Bool {
+  match filter {
+    :all_of(parts) | :any_of(parts) | :none_of(parts) => parts.any(part => mistypes_a_wrist(part))
+    :compare(:field(field), :equal, :value(value))
+      | :compare(:value(value), :equal, :field(field)) => is_mistyped_wrist(field, value)
+    :one_of(:field(field), values) => values.any(value => is_mistyped_wrist(field, value))
+    :compare(_, _, _) | :one_of(_, _) | :is_null(_) | :exists(_, _) => false
+  }
+}
+
+fn is_mistyped_wrist(field: filters.Name, value: filters.Value) -> Bool {
+  field.text == "wrist" and value is :text(text) and Wrist.from_name(text) is none
 }
 
 fn library(caller: Programmer) -> db_query.Table {

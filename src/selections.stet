@@ -53,8 +53,10 @@ data SelectionInput is Json {
   retract_height_mm: Coordinate?,
 }
 
-// Refuses a selection that no sequence could be made from, while its author is there to mend it.
-fn SelectionInput.validate(self, caller: Programmer) { _ = search.query(caller, @filter, @sort) }
+// Refuses a bad filter or sort order, while its author is there to mend it.
+fn SelectionInput.validate(self, caller: Programmer) {
+  _ = search.new_query(caller, @filter, @sort)
+}
 
 fn add_selection(caller: Programmer, edit tx: Tx, new: SelectionInput) -> Created<Selection> {
   new.validate(caller)
