@@ -141,6 +141,10 @@ def check_largest_selections(ids):
     assert welded(f"id in ({','.join(map(str, ids[1:]))})") == ids[1:]
     assert welded(" or ".join(f"id = {id}" for id in ids[:499])) == ids[:499]
 
+    wrists = "'flip'," * 9000
+    assert welded(f"wrist in ({wrists}'flip') and id > {ids[0]}") == ids[2::2]
+    call("POST", "/selections", {"name": "Mistyped", "filter": f"wrist in ({wrists}'flop')"}, 400)
+
     # Every seam ties on each of these keys, so none of them ends a comparison early.
     assert welded(f"id > {ids[0]}", ",".join(["fixture", "-process"] * 249)) == ids[1:]
 

@@ -50,7 +50,8 @@ def revision(name, numbers=range(MAX_SEAMS)):
 
 def sheet_of(rows):
     """Blank lines bring it up to the limit."""
-    return "\n".join([HEADER, *map(",".join, rows)]).ljust(MAX_BYTES, "\n")
+    lines = [",".join([*row, "F12", "1e3"]) for row in rows]
+    return "\n".join([f"{HEADER}, Fixture , SAFE_HEIGHT_MM", *lines]).ljust(MAX_BYTES, "\n")
 
 
 def welds():
@@ -80,6 +81,9 @@ def check_largest_loads():
     assert load(sheet_of(third)) == report(added=third, removed=second)
 
     load(sheet_of(first) + "\n", status=413)
+    assert load(sheet_of(first), "&dryrun=true", 400)["field"] == "dryrun"
+    too_low = load("1e2".join(sheet_of(first).rsplit("1e3", 1)), status=422)
+    assert [problem["line"] for problem in too_low["problems"]] == [MAX_SEAMS + 1]
     too_many = load(sheet_of(revision("d", range(MAX_SEAMS + 1))), status=422)
     assert [problem["line"] for problem in too_many["problems"]] == [MAX_SEAMS + 2]
     check_fixture_has(third)
@@ -98,6 +102,8 @@ def check_awkward_sheets():
         (fill("", ","), 422),
         (fill("", "x,"), 422),
         (fill("", "label,"), 422),
+        (fill("", " ", f"{HEADER}\n{ROW}"), 200),
+        (fill("", "X,", "Step"), 422),
         (fill(f"{HEADER}\n", ","), 422),
         (fill(f"{HEADER}\n", "x\n"), 422),
         (fill(f"{HEADER}\n", "W", ROW), 422),
