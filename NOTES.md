@@ -1,12 +1,11 @@
 # Notes
 
 ## Open questions
-- **What should a `retract_height_mm` below a fixture's safe height do?** The ticket says that
-  sequences retract to the selection's height, but there that would break rule 4, which the ticket
-  doesn't mention. So the rule is kept: the retracts go to the highest safe height among the
-  sequence's fixtures, and the sequence still shows the `retract_height_mm` that was asked for. If
-  programmers will set a low height to pass under something, such a sequence should be refused
-  instead. If a selection may go below a safe height, rule 4 has to change.
+- **Should a write that takes no body refuse one?** The ticket asks that only of the request for a
+  sequence, so a DELETE and `POST /accounts/:id/token` still ignore theirs. A DELETE with the body
+  `{"dry_run": true}` really deletes.
+- **Should a CAD sheet's `retract_height_mm` column be refused?** The ticket names only
+  `safe_height_mm`, so it's ignored like any other column, and raises no retract.
 
 The owner has settled the earlier ones, and their answers are at the end.
 
@@ -89,10 +88,16 @@ The owner has settled the earlier ones, and their answers are at the end.
 - The programmer enters a seam's wrist configuration with its angles, and nothing checks that the
   two agree.
 - Each fixture has a safe height, which the programmer enters. A sequence retracts to the highest
-  among the fixtures that it welds, unless its selection has a `retract_height_mm` (see the open
-  question). It knows nothing else of other things in the cell.
+  among the fixtures that it welds, unless its selection has a higher `retract_height_mm`. It knows
+  nothing else of other things in the cell.
+- A `retract_height_mm` is a least height. One below a fixture's safe height is accepted, and never
+  lowers a retract. The sequence still shows the one that was asked for.
 - A sequence doesn't follow later changes to the library. Once it's outdated its sheet is refused,
-  and the programmer asks for a new one.
+  and the programmer asks for a new one. With `as_made`, it has the same file name as a current one.
+- A load can't tell that a file was cut short, or that quotes swallowed a row.
+- Large loads slow each other, even on different fixtures.
+- Case in a filter's text is as above, so `process = "mig"` leaves out a `MIG` seam.
+- A `sort` of `null` gets 400.
 - The sheet is plain CSV for a program. A spreadsheet that splits rows at semicolons could run part
   of a name such as `a;=1+1;` as a formula.
 - Names are compared by their bytes, even if they look alike, and may have invisible marks such as

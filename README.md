@@ -101,6 +101,10 @@ not. The reply has labels in byte order, and a count:
 
     {"added":["W10","W20"],"changed":[],"removed":["",""],"unchanged":0}
 
+A load can't tell that a file was cut short, or that quotes swallowed a row, as ditto marks in a
+column of notes can. It removes the seams of the lost rows, and may save a number that was cut. **So
+do a dry run first, and read its `changed` and `removed`.**
+
 - The sheet is comma-separated UTF-8, of up to 4 MiB (else 413) and 10,000 rows (else 422). It may
   have a byte-order mark, CRLF and blank lines.
 - It needs the columns above, in any order. If it has a `fixture` column, every row has to name this
@@ -127,8 +131,8 @@ room, as for a longer torch, give its selection a `retract_height_mm`:
     api /selections --json '{"name": "Long torch", "filter": "fixture = \"F12\"", "retract_height_mm": 450.5}'
 
 Its sequences then retract to that height, which their steps and sheets show as `safe_height_mm`.
-**It can't lower a retract.** If a fixture in the sequence has a higher safe height, the retracts go
-to the highest of those instead.
+**It's a least height, and can't lower a retract.** If a fixture in the sequence has a higher safe
+height, the retracts go to the highest of those instead.
 
 - It's written like a fixture's height. Omitting it or sending `null` means none, in a PUT too.
 - It can't go in the request for a sequence, where any body but an empty JSON object gets 400.
@@ -237,4 +241,4 @@ seams that a filter matches is only tested, and so is storing data and finding i
 - Retries, and programmers who act at the same time.
 - That others are still served while one programmer keeps any route busy.
 
-NOTES.md has the smaller rules, and the questions that the owner has settled.
+NOTES.md has the open questions, the smaller rules, and the questions that the owner has settled.

@@ -1,5 +1,7 @@
 # Reviews
 
+Each describes the program as it was then. README.md and NOTES.md say what holds today.
+
 ## 2027-01-07, at 0bef5f1
 
 **No bug found.** The built server was tried on Postgres 15:
