@@ -1,14 +1,5 @@
 # Notes
 
-## Open questions
-- **Should a write that takes no body refuse one?** The ticket asks that only of the request for a
-  sequence, so a DELETE and `POST /accounts/:id/token` still ignore theirs. A DELETE with the body
-  `{"dry_run": true}` really deletes.
-- **Should a CAD sheet's `retract_height_mm` column be refused?** The ticket names only
-  `safe_height_mm`, so it's ignored like any other column, and raises no retract.
-
-The owner has settled the earlier ones, and their answers are at the end.
-
 ## What must always hold
 1. Each selected seam is in the sequence exactly once, and no other seam is.
 2. A retract sits between two consecutive seams exactly when their wrist configurations differ, and

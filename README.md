@@ -83,6 +83,9 @@ A POST, PUT or DELETE gets 400 if it has a query parameter that its route doesn'
 `error` names it. Case matters in these names. Only a load takes any, so nothing else has a dry run.
 A GET ignores a parameter that it doesn't take.
 
+A DELETE and a request for a token ignore a body. **A DELETE with the body `{"dry_run": true}`
+really deletes.**
+
 ## Labels and CAD sheets
 
 A seam's `label` is its weld number on the drawing. It follows the rules for names, and no two seams
@@ -109,7 +112,8 @@ do a dry run first, and read its `changed` and `removed`.**
   have a byte-order mark, CRLF and blank lines.
 - It needs the columns above, in any order. If it has a `fixture` column, every row has to name this
   fixture. If it has a `safe_height_mm` column, each cell has to be empty, or the height that the
-  fixture will have after the load. That column never sets the height. Other columns are ignored.
+  fixture will have after the load. That column never sets the height.
+- Other columns are ignored. That includes `retract_height_mm`, which raises no retract.
 - A column's name may have any ASCII case, and spaces around it, so `Fixture` beside `fixture` is a
   repeated column. Problems give the lower-case name. Cells are read as they're written.
 - A header with both `step` and `action` is a sequence's sheet, which is refused with just that
@@ -241,4 +245,4 @@ seams that a filter matches is only tested, and so is storing data and finding i
 - Retries, and programmers who act at the same time.
 - That others are still served while one programmer keeps any route busy.
 
-NOTES.md has the open questions, the smaller rules, and the questions that the owner has settled.
+NOTES.md has the rules that must always hold, and the smaller ones.
