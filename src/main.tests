@@ -1,7 +1,6 @@
 // These tests run the real server beside an empty database, on a simulated network and clock.
 import error
 import json
-import keys { FakeKeys }
 import random { Rng }
 import sql
 import tasks
@@ -14,29 +13,19 @@ import server/scenarios {
 import server/test_db
 import server/two_worlds
 import ./helpers {
-  Draft, add_programmer, admin, admin_token, cad_header, changes_json, get_changes, get_sheet, load,
-  make_sequence, outline, post_seam, post_selection, post_sequence, put_fixture, search,
-  selection_body, selection_path, sequence_path, with_token,
+  Draft, add_programmer, admin, cad_header, changes_json, expect_400, get_changes, get_sheet, id_of,
+  is_current, library_text, listed_ids, load, make_sequence, outline, post_seam, post_selection,
+  post_sequence, problems_in, put_fixture, query_a, query_b, retracting_to, search, selection_body,
+  selection_path, sequence_path, sheet_a, sheet_b, shows_height, with_token,
 }
 import ./model { sheet_header }
 import ./values { Wrist }
-
-with scenarios
-
-// The test database accepts any client, so its password is empty.
-with Keys, KeyChecks =
-  FakeKeys.with_keys([("DATABASE_URL", "".bytes), ("ADMIN_TOKEN", admin_token.bytes)])
-
-fn with_server(scene: fn()) { test_db.run(main, database.Migrations.steps, scene) }
-
-// Starts with a programmer, and the fixture F12, whose safe height is 500 mm.
-fn with_programmer(scene: fn(TestClient)) {
-  with_server(() => {
-    ann = add_programmer("ann")
-    expect put_fixture(ann, "F12").status() == 200
-    scene(ann)
-  })
+import ./scenes/setup {
+  add_five_seams, server_keys, tamper, while_locked, while_tables_are_locked, with_programmer,
+  with_server, with_sheet_a,
 }
+
+with scenarios, Keys, KeyChecks = server_keys()
 
 // ## Accounts
 
@@ -293,23 +282,6 @@ test "seams and sequences from before labels show an empty one" {
 }
 
 // ## Searching
-
-fn listed_ids(page: Reply) -> List<Int> {
-  List.filled_by(page.int_at("items.size"), i => page.int_at("items.{i}.id"))
-}
-
-fn add_five_seams(client: TestClient) {
-  _ = put_fixture(client, "a1", 800)
-  for draft in [
-    Draft { end_x_mm: 100 },
-    Draft { end_x_mm: 39.999 },
-    Draft { process: "tig", wrist: :flip },
-    Draft { fixture: "a1" },
-    Draft { wrist: :flip },
-  ] {
-    expect post_seam(client, draft).status() == 201
-  }
-}
 
 test "a filter picks seams, and a sort orders them with ties by rising id" {
   with_programmer(ann => {
@@ -568,11 +540,6 @@ test "a sequence stays as it was made, and a new one sees the library's changes"
   })
 }
 
-// Runs a statement on the server's database, as another program might.
-fn tamper(statement: sql.Statement) {
-  with db.Pool = db.new_pool(), db.Db = test_db.of_scene() { _ = db.execute(statement) }
-}
-
 test "the database refuses to change a sequence" {
   with_programmer(ann => {
     _ = post_seam(ann)
@@ -749,42 +716,6 @@ test "an outdated sheet is refused unless it's asked for as it was made" {
 
 // ## Loading
 
-const sheet_a: Text = """
-  {cad_header}
-  W20,mig,flip,0,80,20,120,80,20,10,-45
-  W10,mig,no_flip,0,0,20,50,0,20,10,45
-  W30,mig,no_flip,0,160,20,30,200,20,10,45
-
-  """
-
-const sheet_b: Text = """
-  \u{feff}wrist,label,note,process,start_x_mm,start_y_mm,start_z_mm,end_x_mm,end_y_mm,end_z_mm,travel_angle_deg,work_angle_deg
-  no_flip,W10,"as before, checked",mig,-1.2E-14,0,20,50.0004,0,20,10,45
-  flip,W20,longer,mig,0,80,20,150.0005,80,20,10,-45.0005
-  flip,W40,,tig,0,240,20,0,240,99.9996,0,90
-
-  """.replace("\n", "\r\n")
-
-// A refused load's problems in short, such as "3:wrist 5:label".
-fn problems_in(refusal: Reply) -> Text {
-  expect refusal.status() == 422 and not refusal.text_at("error").is_empty()
-  words = List.filled_by(refusal.int_at("problems.size"), i => {
-    expect not refusal.text_at("problems.{i}.error").is_empty()
-    "{refusal.int_at("problems.{i}.line")}:{refusal.text_at("problems.{i}.column")}"
-  })
-
-  words.join(" ")
-}
-
-fn id_of(client: TestClient, label: Str) -> Int {
-  search(client, "fixture = \"F12\" and label = \"{label}\"").int_at("items.0.id")
-}
-
-// Every fixture and seam.
-fn library_text(client: TestClient) -> Text {
-  client.get("/fixtures").body + client.get("/seams").body
-}
-
 test "a fixture is loaded and revised, and its sequences go out of date" {
   with_server(() => {
     (ann, bo) = (add_programmer("ann"), add_programmer("bo"))
@@ -910,9 +841,6 @@ test "a sheet can have 4 MiB, and its rows are checked against the height that t
 }
 
 // ## Loads that overlap or fail
-
-const query_a: Str = "F12&safe_height_mm=300"
-const query_b: Str = "F12&safe_height_mm=120"
 
 // A sequence's steps without their ids, which tell the two revisions apart.
 fn revision_in(sequence: Reply) -> Text {
@@ -1053,29 +981,6 @@ test "a dry run or a bad sheet doesn't use up an idempotency key" {
 
 // ## A selection's retract height
 
-// The heights that a selection or a sequence shows: in the reply given, by its id, and in its list.
-fn heights_shown(client: TestClient, list: Str, reply: Reply) -> List<Text> {
-  (id, page) = (reply.int_at("id"), client.get(list))
-  at = listed_ids(page).find(id) else panic("it isn't listed")
-  [
-    reply.json_at("retract_height_mm"),
-    client.get("{list}/{id}").json_at("retract_height_mm"),
-    page.json_at("items.{at}.retract_height_mm"),
-  ]
-}
-
-fn shows_height(client: TestClient, list: Str, reply: Reply, height: Str) -> Bool {
-  heights_shown(client, list, reply).all(shown => shown == height)
-}
-
-fn is_current(client: TestClient, sequence: Reply) -> Bool {
-  get_changes(client, sequence).body == changes_json(true)
-    and get_sheet(client, sequence).status() == 200
-}
-
-// The outline of all of sheet_a's seams by label, if they were the first in the library.
-fn retracting_to(height: Str) -> Text { "2 flip@{height} 1 no_flip@{height} 3" }
-
 test "a selection sets its sequences' retract height, and each sequence keeps its own" {
   with_server(() => {
     (ann, bo, f12) = (add_programmer("ann"), add_programmer("bo"), `fixture = "F12"`)
@@ -1215,21 +1120,6 @@ test "selections and sequences from before retract heights have none, and stay c
 }
 
 // ## A programmer's slips
-
-// Starts with sheet_a in F12, whose safe height is 300 mm. The scene has to leave the library so.
-fn with_sheet_a(scene: fn(TestClient)) {
-  with_server(() => {
-    ann = add_programmer("ann")
-    expect load(ann, query_a, sheet_a).status() == 200
-    loaded = library_text(ann)
-    scene(ann)
-    expect library_text(ann) == loaded
-  })
-}
-
-fn expect_400(refusal: Reply, naming: Str) {
-  expect refusal.status() == 400 and refusal.text_at("error").contains(naming)
-}
 
 test "a load with a misspelt parameter is refused" {
   with_sheet_a(ann => {
@@ -1690,29 +1580,6 @@ test "a write with a parameter that its route doesn't take is refused, and chang
       expect anonymous().call(method, "{path.cut('?').0}?x", body).status() == 401
     }
   })
-}
-
-// A statement takes none of a test's time, so a lock stands in for a slow one.
-fn while_tables_are_locked(time: Duration, scene: fn()) {
-  while_locked("lock table fixture, seam, selection, weld_sequence", time, scene)
-}
-
-fn while_locked(lock: sql.Statement, time: Duration, scene: fn()) {
-  with db.Pool = db.new_pool(), db.Db = test_db.of_scene() {
-    _ = tasks.all(
-      () => db.transaction_no_retry(tx => {
-        _ = tx.execute_and_count(lock)
-        for _ in 0..time.seconds() {
-          _ = tasks.sleep(1s)
-          _ = tx.one<Int>("select 1")  // The database would end an idle transaction.
-        }
-      }),
-      () => {
-        wait(100ms)
-        scene()
-      },
-    )
-  }
 }
 
 test "whichever route a programmer keeps busy, others are served at once and nothing is dropped" {
