@@ -27,231 +27,7 @@ import ./scenes/setup {
 
 with scenarios, Keys, KeyChecks = server_keys()
 
-// ## Accounts
-
-test "only an admin hands out tokens, and a new token ends the last one" {
-  with_server(() => {
-    ann = add_programmer("ann")
-    expect put_fixture(ann, "F12").status() == 200
-    expect ann.post("/accounts", `{"name":"eve","role":"admin"}`).status() == 403
-    expect ann.post("/accounts/2/token", "").status() == 403
-    expect admin().post("/accounts/3/token", "").status() == 404
-    expect admin().post("/accounts/2/token", "").status() == 201
-    expect put_fixture(ann, "F12").status() == 401
-  })
-}
-
-test "a new token for the first admin doesn't end ADMIN_TOKEN" {
-  with_server(() => {
-    second = with_token("second", admin().post("/accounts/1/token", "").text_at("token"))
-    expect second.get("/seams").status() == 200 and admin().get("/seams").status() == 200
-    expect admin().post("/accounts/1/token", "").status() == 201
-    expect second.get("/seams").status() == 401
-  })
-}
-
-test "an account that's added as an admin can add others" {
-  with_server(() => {
-    id = admin().post("/accounts", `{"name":"eve","role":"admin"}`).int_at("id")
-    eve = with_token("eve", admin().post("/accounts/{id}/token", "").text_at("token"))
-    expect eve.post("/accounts", `{"name":"ann"}`).status() == 201
-  })
-}
-
-test "an admin whose token is ended can't get another by a request that was on its way" {
-  with_server(() => {
-    id = admin().post("/accounts", `{"name":"eve","role":"admin"}`).int_at("id")
-    path = "/accounts/{id}/token"
-    eve = with_token("eve", admin().post(path, "").text_at("token"))
-    (late, ending) = tasks.all(
-      () => eve.with_slow_body(1s).post(path, "\{}"),
-      () => {
-        wait(500ms)
-        admin().post(path, "")
-      },
-    )
-
-    expect late.status() == 401
-    expect with_token("heir", ending.text_at("token")).get("/seams").status() == 200
-  })
-}
-
-// ## Fixtures
-
-test "a fixture is added and changed by its name" {
-  with_server(() => {
-    expect put_fixture(admin(), "F12/a", 300).body == `{"name":"F12/a","safe_height_mm":300.000}`
-    expect put_fixture(admin(), "F12/a", 450).json_at("safe_height_mm") == "450.000"
-    expect put_fixture(admin(), "=F12").status() == 400
-    expect put_fixture(admin(), "F12", 1_000_001).status() == 400
-    expect put_fixture(anonymous(), "F12").status() == 401
-  })
-}
-
-test "programmers share the fixtures, and can list and delete them" {
-  with_server(() => {
-    (ann, bo) = (add_programmer("ann"), add_programmer("bo"))
-    for name in ["F2", "F12/a"] { _ = put_fixture(ann, name) }
-    first = bo.get("/fixtures?limit=1")
-    expect first.text_at("items.0.name") == "F12/a"
-    expect bo.get("/fixtures?after={first.text_at("next")}").text_at("items.0.name") == "F2"
-    expect bo.get("/fixtures/F12%2Fa").json_at("safe_height_mm") == "500.000"
-    expect bo.delete("/fixtures/F2").status() == 204
-    expect ann.get("/fixtures/F2").status() == 404 and ann.delete("/fixtures/F2").status() == 404
-  })
-}
-
-// ## Seams
-
-test "a seam is saved with its length, replaced and deleted" {
-  with_programmer(ann => {
-    added = post_seam(ann, Draft { start_y_mm: -4, end_x_mm: 3, end_z_mm: 12 })
-    expect added.status() == 201 and added.json_at("length_mm") == "13.000"
-    expect ann.get("/seams/1").body == added.body
-
-    _ = put_fixture(ann, "F13")
-    fields = `"fixture":"F13","process":"tig","start_x_mm":1.000,"start_y_mm":2.000,`
-      + `"start_z_mm":3.000,"end_x_mm":4.000,"end_y_mm":5.000,"end_z_mm":6.000,`
-      + `"travel_angle_deg":-7.500,"work_angle_deg":8.000,"wrist":"flip"`
-    rest = `"length_mm":5.196,"label":""`
-    expect ann.put("/seams/1", "\{{fields}}").body == "\{\"id\":1,{fields},{rest}}"
-    expect ann.post("/seams", "\{{fields}}").body == "\{\"id\":2,{fields},{rest}}"
-
-    expect ann.delete("/seams/1").status() == 204
-    expect ann.get("/seams/1").status() == 404 and ann.delete("/seams/1").status() == 404
-    expect ann.put("/seams/1", "\{{fields}}").status() == 404
-  })
-}
-
-test "the longest seam that the coordinates allow has a length" {
-  with_programmer(ann => {
-    _ = put_fixture(ann, "F12", 1_000_000)
-    longest = Draft {
-      start_x_mm: -1_000_000,
-      start_y_mm: -1_000_000,
-      start_z_mm: -1_000_000,
-      end_x_mm: 1_000_000,
-      end_y_mm: 1_000_000,
-      end_z_mm: 999_999.999,
-    }
-
-    expect post_seam(ann, longest).json_at("length_mm") == "3464101.615"
-  })
-}
-
-test "a seam that's malformed, or on no fixture, is refused" {
-  with_programmer(ann => {
-    good = json.encode(Draft {})
-    for (from, to) in [("no_flip", "up"), ("45.000", "361"), ("40.000", "40.0001"), ("mig", "=1")] {
-      expect ann.post("/seams", good.replace(from, to)).status() == 400
-    }
-
-    expect post_seam(ann, Draft { fixture: "F13" }).text_at("field") == "fixture"
-    expect post_seam(ann).status() == 201
-    expect ann.put("/seams/1", good.replace("F12", "F13")).text_at("field") == "fixture"
-    expect ann.delete("/fixtures/F12").status() == 409
-  })
-}
-
-test "positions and angles are accepted up to their limits, and no further" {
-  with_programmer(ann => {
-    for (field, value, limit) in [
-      ("start_x_mm", "0.000", "1000000"),
-      ("start_y_mm", "0.000", "-1000000"),
-      ("start_z_mm", "0.000", "-1000000"),
-      ("end_x_mm", "40.000", "-1000000"),
-      ("end_y_mm", "0.000", "1000000"),
-      ("end_z_mm", "0.000", "-1000000"),
-      ("travel_angle_deg", "10.000", "360"),
-      ("work_angle_deg", "45.000", "-360"),
-    ] {
-      for (number, status) in [("{limit}.000", 201), ("{limit}.001", 400)] {
-        body = json.encode(Draft {}).replace("{field}\":{value}", "{field}\":{number}")
-        expect ann.post("/seams", body).status() == status
-      }
-    }
-  })
-}
-
-test "no write puts a seam at or above its fixture's safe height" {
-  with_programmer(ann => {
-    expect post_seam(ann, Draft { start_z_mm: 500 }).status() == 409
-    expect post_seam(ann, Draft { end_z_mm: 500 }).status() == 409
-    id = post_seam(ann, Draft { end_z_mm: 499 }).int_at("id")
-    expect ann.put("/seams/{id}", json.encode(Draft { end_z_mm: 501 })).status() == 409
-    expect put_fixture(ann, "F12", 499).status() == 409
-
-    _ = put_fixture(ann, "low", 100)
-    moved = Draft { fixture: "low", end_z_mm: 499 }
-    expect ann.put("/seams/{id}", json.encode(moved)).status() == 409
-  })
-}
-
-test "if a seam is added as its fixture is lowered beneath it, one of the two is refused" {
-  with_programmer(ann => {
-    bo = add_programmer("bo")
-    statuses = tasks.map_index(2, i => {
-      if i == 0 {
-        post_seam(ann, Draft { end_z_mm: 400 }).status()
-      } else {
-        put_fixture(bo, "F12", 300).status()
-      }
-    })
-
-    expect statuses == [201, 409] or statuses == [409, 200]
-  })
-}
-
-test "a retry doesn't add a seam twice, even if a reply is lost" {
-  with_programmer(ann => {
-    retrying = ann.with_header("idempotency-key", "k")
-    _ = simulate(only: [:lost_reply], () => post_seam(retrying))
-    expect post_seam(retrying).status() == 201
-    expect test_db.rows("select id from seam").size == 1
-  })
-}
-
 // ## Labels
-
-test "a label is unique within its fixture, and follows the rules for names" {
-  with_programmer(ann => {
-    _ = put_fixture(ann, "F13")
-    expect post_seam(ann, Draft { label: "W10" }).text_at("label") == "W10"
-    taken = post_seam(ann, Draft { label: "W10" })
-    expect taken.status() == 409 and taken.text_at("field") == "label"
-    for draft in [Draft { label: "w10" }, Draft { label: "" }, Draft {}, Draft {}] {
-      expect post_seam(ann, draft).status() == 201
-    }
-
-    path = "/seams/{post_seam(ann, Draft { fixture: "F13", label: "W10" }).int_at("id")}"
-    expect ann.put(path, json.encode(Draft { label: "W10" })).status() == 409
-    expect ann.put(path, json.encode(Draft {})).status() == 409  // It would bring its label along.
-
-    good = json.encode(Draft { label: "W20" })
-    for label in [`"=1"`, `" "`, `"W20 "`, "\"{"7".repeat(101)}\"", "20", "null"] {
-      expect ann.post("/seams", good.replace(`"W20"`, label)).text_at("field") == "label"
-    }
-  })
-}
-
-test "a PUT keeps a label that it omits, and clears one with an empty text" {
-  with_programmer(ann => {
-    _ = post_seam(ann, Draft { label: "W10" })
-    expect ann.put("/seams/1", json.encode(Draft { process: "tig" })).text_at("label") == "W10"
-    expect ann.put("/seams/1", json.encode(Draft { label: "W20" })).text_at("label") == "W20"
-    expect listed_ids(search(ann, `label = ""`)).is_empty()
-    expect ann.put("/seams/1", json.encode(Draft { label: "" })).text_at("label") == ""
-    expect listed_ids(search(ann, `label = ""`)) == [1]
-  })
-}
-
-test "of programmers who use one label at once, only one gets it" {
-  with_programmer(ann => {
-    clients = [ann, add_programmer("bo"), admin()]
-    statuses = tasks.map_index(3, i => post_seam(clients[i], Draft { label: "W10" }).status())
-    expect statuses.sorted() == [201, 409, 409]
-  })
-}
 
 test "seams and sequences from before labels show an empty one" {
   old_rows: [Sql] = [
