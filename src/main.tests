@@ -4,25 +4,19 @@ import json
 import random { Rng }
 import sql
 import tasks
-import server/access_test { Customer }
 import server/db { Schema }
-import server/request_search
-import server/scenarios {
-  BodyType, Reply, TestClient, anonymous, fill_in_path, kill, served_routes, start, wait,
-}
+import server/scenarios { BodyType, Reply, TestClient, anonymous, kill, start, wait }
 import server/test_db
-import server/two_worlds
 import ./helpers {
   Draft, add_programmer, admin, cad_header, changes_json, expect_400, get_changes, get_sheet, id_of,
   is_current, library_text, listed_ids, load, make_sequence, outline, post_seam, post_selection,
   post_sequence, problems_in, put_fixture, query_a, query_b, retracting_to, search, selection_body,
-  selection_path, sequence_path, sheet_a, sheet_b, shows_height, with_token,
+  selection_path, sequence_path, sheet_a, sheet_b, shows_height,
 }
 import ./model { sheet_header }
 import ./values { Wrist }
 import ./scenes/setup {
-  add_five_seams, server_keys, tamper, while_locked, while_tables_are_locked, with_programmer,
-  with_server, with_sheet_a,
+  add_five_seams, server_keys, tamper, while_locked, with_programmer, with_server, with_sheet_a,
 }
 
 with scenarios, Keys, KeyChecks = server_keys()
@@ -255,20 +249,6 @@ test "selections are listed oldest first and sequences newest first, with those 
       rest = admin().get("{list}?after={first.text_at("next")}")
       expect listed_ids(first) + listed_ids(rest) == ids
     }
-  })
-}
-
-test "a selection is only its owner's" {
-  with_programmer(ann => {
-    saved = post_selection(ann, "true")
-    for other in [add_programmer("bo"), admin()] {
-      expect other.get("/selections").int_at("items.size") == 0
-      expect other.get(selection_path(saved)).status() == 404
-      expect other.put(selection_path(saved), selection_body("false")).status() == 404
-      expect other.delete(selection_path(saved)).status() == 404
-    }
-
-    expect ann.get(selection_path(saved)).body == saved.body
   })
 }
 
@@ -897,31 +877,6 @@ test "selections and sequences from before retract heights have none, and stay c
 
 // ## A programmer's slips
 
-test "a load with a misspelt parameter is refused" {
-  with_sheet_a(ann => {
-    only_w20 = sheet_a.lines()[..2].join("\n")
-    for name in ["dryrun", "dry-run", "DRY_RUN"] {
-      expect_400(load(ann, "F12&{name}=true", only_w20), naming: name)
-    }
-
-    expect_400(load(ann, "F12&safe_height=500", only_w20), naming: "safe_height")
-
-    // An escape in a name doesn't make it another name.
-    for query in ["F12&dry_run=true", "F12&&dry%5Frun=true&"] {
-      expect load(ann, query, only_w20).body
-        == `{"added":[],"changed":[],"removed":["W10","W30"],"unchanged":1}`
-    }
-  })
-}
-
-test "only a load has a dry run, and a GET ignores a parameter that it doesn't take" {
-  with_sheet_a(ann => {
-    expect_400(ann.delete("/seams/{id_of(ann, "W10")}?dry_run=true"), naming: "dry_run")
-    expect_400(ann.put("/fixtures/F12?dry_run=true", `{"safe_height_mm":400}`), naming: "dry_run")
-    expect listed_ids(ann.get("/seams?x=1")) == [1, 2, 3]
-  })
-}
-
 test "a retract height is refused in the request for a sequence" {
   with_sheet_a(ann => {
     path = "{selection_path(post_selection(ann, `fixture = "F12"`, "label"))}/sequences"
@@ -1231,244 +1186,4 @@ test "no sheet that the server sends can be loaded" (seed: u32) {
 
     expect library_text(ann) == filled
   })
-}
-
-// ## Every route
-// These tests find the routes by themselves, so they cover any that are added.
-
-fn set_up_programmer(name: Str) -> Customer {
-  programmer = add_programmer(name)
-  for fixture in ["F12", "spare"] { _ = put_fixture(programmer, fixture) }
-  for wrist in Wrist.all { _ = post_seam(programmer, Draft { wrist }) }
-
-  _ = load(programmer, "loaded&safe_height_mm=300", sheet_a)
-
-  body =
-    selection_body(`fixture = "F12" and process != "{name}"`, "-length_mm", "{name}'s", "650.5")
-  for _ in 0..2 {
-    id = programmer.post("/selections", body).int_at("id")
-    _ = programmer.put("/selections/{id}", body)
-    _ = programmer.post("/selections/{id}/sequences", "")
-  }
-
-  // This one stays current whatever others do to the library, so its sheet can always be tried.
-  _ = get_sheet(programmer, make_sequence(programmer, "false"))
-
-  for list in ["/selections", "/sequences"] {
-    _ = programmer.get("{list}?after={programmer.get("{list}?limit=1").text_at("next")}")
-  }
-
-  Customer { people: [programmer], staff: [admin()], staff_only: ["/accounts/*"] }
-}
-
-test "each route keeps programmers' selections and sequences apart" {
-  set_time_limit(5m)
-  access_test.run(with_server, set_up_programmer, [
-    :shared("/fixtures/*"),
-    :shared("/seams/*"),
-    :shared("/imports"),
-    :shared_reply("GET /sequences/:id/changes"),  // It lists seams that anyone may have changed.
-  ])
-}
-
-test "no reply to anyone else depends on a programmer's selections and sequences" {
-  set_time_limit(5m)
-  two_worlds.run(with_server, worlds => {
-    (ann, bo) = (add_programmer("ann"), add_programmer("bo"))
-    for fixture in ["F12", "spare"] { _ = put_fixture(ann, fixture) }
-    _ = post_seam(ann)
-    spare_seam = post_seam(ann, Draft { fixture: "spare", wrist: :flip }).int_at("id")
-    _ = make_sequence(bo, "true")
-
-    outsiders = [bo, admin(), anonymous()]
-    selection = worlds.secretly(owner: ann, outsiders, () => {
-      post_selection(ann.with_header("idempotency-key", "k"), `fixture = "spare"`, height: "650.5")
-    })
-
-    sequence = worlds.secretly(owner: ann, outsiders, () => post_sequence(ann, selection))
-    for outsider in outsiders {
-      // The same name and the same key as hers.
-      _ = post_selection(outsider.with_header("idempotency-key", "k"), `fixture = "spare"`)
-      _ = post_sequence(outsider, selection)
-      _ = outsider.put(selection_path(selection), selection_body("true"))
-      _ = outsider.get("{sequence_path(sequence)}/sheet.csv")
-      _ = get_sheet(outsider, sequence, "?as_made=true")
-      _ = get_changes(outsider, sequence)
-      _ = outsider.delete(selection_path(selection))
-      _ = outsider.delete(sequence_path(sequence))
-    }
-
-    // What her sequence welds can be replaced or deleted, as if she had none.
-    for outsider in outsiders { _ = load(outsider, "spare&dry_run=true", sheet_a) }
-    _ = (bo.delete("/seams/{spare_seam}"), bo.delete("/fixtures/spare"))
-    for outsider in outsiders { _ = outsider.delete("/fixtures/F12") }
-
-    _ = make_sequence(bo, "true")
-    worlds.also_get(["/selections?limit=1", "/sequences?limit=1"])
-  })
-}
-
-// A request to each route that needs a token. Each is well formed, so it reaches the database.
-fn every_request() -> List<(Text, Text, Text)> {
-  routes = served_routes().filter(((_, pattern)) => pattern != "/healthz")
-  routes.map(((method, pattern)) => {
-    body: Text = match pattern {
-      "/accounts" => `{"name":"New"}`
-      "/fixtures/:name*" => `{"safe_height_mm":600}`
-      "/seams" | "/seams/:id" => json.encode(Draft {})
-      "/selections" | "/selections/:id" => selection_body("true")
-      "/imports" => sheet_a + "\n".repeat(65_536)
-      else => "\{}"
-    }
-
-    query = if pattern == "/imports" { "?fixture=F12" } else { "" }
-    (method, fill_in_path(pattern, ["2"])[0] + query, if method == "GET" { "" } else { body })
-  })
-}
-
-test "a write with a parameter that its route doesn't take is refused, and changes nothing" {
-  set_time_limit(120s)
-  with_server(() => {
-    // Each request's path then names a row that the admin could change.
-    _ = (load(admin(), query_a, sheet_a), put_fixture(admin(), "2"))
-    tamper("""
-      insert into selection (id, owner_id, name, filter, sort) values (2, 1, 'Old', 'true', '')
-      """)
-    tamper("""
-      insert into weld_sequence (id, owner_id, name, filter, sort, steps)
-      values (2, 1, 'Old', 'true', '', '[]')
-      """)
-
-    rows = test_db.read_rows()
-    of_a_load: List<Text> = ["fixture", "safe_height_mm", "dry_run"]
-    strangers = of_a_load.flat_map(name => [name.upper_ascii(), "{name} ", "{name}[]", name[1..]])
-      + ["filter", "sort", "limit", "after", "as_made", "id", "name", "a&b=c", "größe", ""]
-    for (method, path, body) in every_request().filter(((method, _, _)) => method != "GET") {
-      is_load = path.starts_with("/imports?")
-      for name in if is_load { strangers } else { strangers + of_a_load } {
-        for value in ["=true", "="] {
-          target = "{path}{if is_load { "&" } else { "?" }}{name.percent_encode()}{value}"
-          expect_400(admin().call(method, target, body), naming: name)
-        }
-      }
-
-      expect test_db.read_rows() == rows
-      expect anonymous().call(method, "{path.cut('?').0}?x", body).status() == 401
-    }
-  })
-}
-
-test "whichever route a programmer keeps busy, others are served at once and nothing is dropped" {
-  set_time_limit(120s)
-  with_programmer(ann => {
-    for (method, path, body) in every_request() {
-      while_tables_are_locked(2s, () => {
-        _ = tasks.map_index(21, i => {
-          if i < 20 {
-            expect ann.call(method, path, body).status() is 200 | 201 | 204 | 403 | 404
-          } else {
-            wait(500ms)
-            expect admin().with_timeout(500ms).post("/accounts", `{"name":"Bo"}`).end
-              is :status(201)
-          }
-        })
-      })
-    }
-  })
-}
-
-test "a load waits 20 s in all for its turn" {
-  with_programmer(ann => {
-    while_tables_are_locked(22s, () => {
-      statuses = tasks.map_index(8, i => {
-        if i < 4 { return post_selection(ann, "true").status() }
-        wait(if i < 7 { 100ms } else { 1s })
-        load(ann, "F12", sheet_a).status()
-      })
-
-      expect statuses == [201, 201, 201, 201, 429, 429, 429, 429]
-    })
-
-    expect ann.get("/seams").int_at("items.size") == 0
-  })
-}
-
-test "a request that has waited 20 s for its turn is refused, and isn't done later" {
-  with_programmer(ann => {
-    while_tables_are_locked(22s, () => {
-      statuses = tasks.map_index(5, _ => post_selection(ann, "true").status())
-      expect statuses.sorted() == [201, 201, 201, 201, 429]
-    })
-
-    expect ann.get("/selections").int_at("items.size") == 4
-  })
-}
-
-test "requests whose bodies are slow to arrive don't use up a programmer's turns" {
-  with_programmer(ann => {
-    _ = tasks.map_index(9, i => {
-      if i < 8 {
-        expect post_seam(ann.with_slow_body(10s)).status() == 201
-      } else {
-        wait(1s)
-        expect ann.with_timeout(1s).get("/seams").end is :status(200)
-      }
-    })
-  })
-}
-
-test "large sheets that are slow to arrive leave a programmer a turn" {
-  with_programmer(ann => {
-    _ = tasks.map_index(9, i => {
-      if i < 8 {
-        expect load(ann.with_slow_body(10s), "F12", sheet_a + "\n".repeat(100_000)).status() == 200
-      } else {
-        wait(1s)
-        expect ann.with_timeout(1s).get("/seams").end is :status(200)
-      }
-    })
-  })
-}
-
-test "a load whose token is ended while its sheet arrives is refused" {
-  with_programmer(ann => {
-    (late, _) = tasks.all(
-      () => load(ann.with_slow_body(2s), "F12", sheet_a + "\n".repeat(100_000)),
-      () => {
-        wait(1s)
-        admin().post("/accounts/2/token", "")
-      },
-    )
-
-    expect late.status() == 401 and admin().get("/seams").int_at("items.size") == 0
-  })
-}
-
-test "no route serves a request whose token was ended while it waited" {
-  set_time_limit(120s)
-  with_server(() => {
-    id = admin().post("/accounts", `{"name":"eve","role":"admin"}`).int_at("id")
-    for (method, path, body) in every_request() {
-      eve = with_token("eve", admin().post("/accounts/{id}/token", "").text_at("token"))
-      while_tables_are_locked(1s, () => {
-        // The first four take her turns, so that the fifth has to wait.
-        _ = tasks.map_index(6, i => match i {
-          0..=3 => { _ = eve.get("/seams") }
-          4 => {
-            wait(200ms)
-            expect eve.call(method, path, body).status() == 401
-          }
-          else => {
-            wait(400ms)
-            expect admin().post("/accounts/{id}/token", "").status() == 201
-          }
-        })
-      })
-    }
-  })
-}
-
-test "no request breaks a rule or gets a 500" (seed: request_search.Seed) {
-  set_time_limit(5m)
-  request_search.run(with_server, seed, set_up_programmer)
 }

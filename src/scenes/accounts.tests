@@ -2,8 +2,9 @@
 import keys
 import tasks
 import server/scenarios { wait }
-import ../helpers { add_programmer, admin, put_fixture, with_token }
-import ./setup { server_keys, with_server }
+import ../helpers { add_programmer, admin, load, put_fixture, sheet_a, with_token }
+import ./every_route { every_request }
+import ./setup { server_keys, while_tables_are_locked, with_programmer, with_server }
 
 with scenarios, Keys, keys.KeyChecks = server_keys()
 
@@ -53,5 +54,43 @@ test "an admin whose token is ended can't get another by a request that was on i
 
     expect late.status() == 401
     expect with_token("heir", ending.text_at("token")).get("/seams").status() == 200
+  })
+}
+
+test "a load whose token is ended while its sheet arrives is refused" {
+  with_programmer(ann => {
+    (late, _) = tasks.all(
+      () => load(ann.with_slow_body(2s), "F12", sheet_a + "\n".repeat(100_000)),
+      () => {
+        wait(1s)
+        admin().post("/accounts/2/token", "")
+      },
+    )
+
+    expect late.status() == 401 and admin().get("/seams").int_at("items.size") == 0
+  })
+}
+
+test "no route serves a request whose token was ended while it waited" {
+  set_time_limit(120s)
+  with_server(() => {
+    id = admin().post("/accounts", `{"name":"eve","role":"admin"}`).int_at("id")
+    for (method, path, body) in every_request() {
+      eve = with_token("eve", admin().post("/accounts/{id}/token", "").text_at("token"))
+      while_tables_are_locked(1s, () => {
+        // The first four take her turns, so that the fifth has to wait.
+        _ = tasks.map_index(6, i => match i {
+          0..=3 => { _ = eve.get("/seams") }
+          4 => {
+            wait(200ms)
+            expect eve.call(method, path, body).status() == 401
+          }
+          else => {
+            wait(400ms)
+            expect admin().post("/accounts/{id}/token", "").status() == 201
+          }
+        })
+      })
+    }
   })
 }
