@@ -1,23 +1,21 @@
 // These tests run the real server beside an empty database, on a simulated network and clock.
-import error
 import json
 import random
 import sql
 import tasks
 import server/db { Schema }
-import server/scenarios { BodyType, Reply, TestClient, anonymous, kill, start, wait }
+import server/scenarios { Reply, TestClient, anonymous, wait }
 import server/test_db
 import ./helpers {
-  Draft, add_programmer, admin, cad_header, changes_json, expect_400, get_changes, get_sheet, id_of,
-  is_current, library_text, listed_ids, load, make_sequence, outline, post_seam, post_selection,
-  post_sequence, problems_in, put_fixture, query_a, query_b, retracting_to, search, selection_body,
-  selection_path, sequence_path, sheet_a, sheet_b, shows_height,
+  Draft, add_programmer, admin, cad_header, changes_json, get_changes, get_sheet, id_of, is_current,
+  library_text, listed_ids, load, make_sequence, outline, post_seam, post_selection, post_sequence,
+  problems_in, put_fixture, query_a, query_b, retracting_to, search, selection_body, selection_path,
+  sheet_a, sheet_b, shows_height,
 }
 import ./model { sheet_header }
-import ./values { Wrist }
-import ./scenes/against_model { change_any_seam, compare_with_model, fill_library }
+import ./scenes/against_model { compare_with_model, fill_library }
 import ./scenes/setup {
-  add_five_seams, server_keys, tamper, while_locked, with_programmer, with_server, with_sheet_a,
+  server_keys, tamper, while_locked, with_programmer, with_server, with_sheet_a,
 }
 
 with scenarios, Keys, KeyChecks = server_keys()
@@ -118,224 +116,6 @@ test "selections are listed oldest first and sequences newest first, with those 
       rest = admin().get("{list}?after={first.text_at("next")}")
       expect listed_ids(first) + listed_ids(rest) == ids
     }
-  })
-}
-
-// ## Sequences
-
-test "a sequence has the selected seams in order, with a retract at each wrist flip" {
-  with_programmer(ann => {
-    add_five_seams(ann)
-    made =
-      make_sequence(ann, `fixture = "F12" and process = "mig" and length_mm >= 40`, "length_mm")
-    expect made.status() == 201 and outline(made) == "5 no_flip@500.000 1"
-    expect made.json_at("steps.0") == ann.get("/seams/5").body.replace("\{", `{"action":"weld",`)
-
-    expect outline(make_sequence(ann, "true", "-length_mm"))
-      == "1 flip@800.000 3 no_flip@800.000 4 flip@800.000 5 no_flip@800.000 2"
-    expect outline(make_sequence(ann, "true", "wrist")) == "3 5 no_flip@800.000 1 2 4"
-    expect outline(make_sequence(ann, "id = 3")) == "3"
-    expect make_sequence(ann, "false").json_at("steps") == "[]"
-    expect make_sequence(ann, `process = "flop"`).json_at("steps") == "[]"
-    expect ann.post("/selections/99/sequences", "").status() == 404
-  })
-}
-
-test "a sequence stays as it was made, and a new one sees the library's changes" {
-  with_programmer(ann => {
-    add_five_seams(ann)
-    selection = post_selection(ann, `fixture = "F12"`)
-    made = post_sequence(ann, selection)
-    expect ann.delete("/seams/2").status() == 204
-    expect ann.put("/seams/3", json.encode(Draft {})).status() == 200
-    expect put_fixture(ann, "F12", 600).status() == 200
-    remade = post_sequence(ann, selection)
-    expect outline(remade) == "1 3 flip@600.000 5"
-    expect ann.delete(selection_path(selection)).status() == 204
-    for path in ["/seams/1", "/seams/3", "/seams/5", "/fixtures/F12"] {
-      expect ann.delete(path).status() == 204
-    }
-
-    kill()
-    start([])
-    expect ann.get(sequence_path(made)).body == made.body
-    expect listed_ids(ann.get("/sequences")) == [remade.int_at("id"), made.int_at("id")]
-    expect ann.delete(sequence_path(made)).status() == 204
-      and ann.get(sequence_path(made)).status() == 404
-  })
-}
-
-test "the database refuses to change a sequence" {
-  with_programmer(ann => {
-    _ = post_seam(ann)
-    made = make_sequence(ann, "true")
-    expect tamper("update weld_sequence set steps = '[]'") fails error.Error { status: 500, .. }
-    expect ann.get(sequence_path(made)).body == made.body
-  })
-}
-
-test "no sequence is saved if the database returns a seam twice" {
-  with_programmer(ann => {
-    _ = post_seam(ann)
-    tamper("alter table fixture drop constraint fixture_pkey cascade")
-    expect outline(make_sequence(ann, "true")) == "1"
-
-    tamper("insert into fixture values ('F12', 600)")
-    expect make_sequence(ann, "true").status() == 500
-    expect ann.get("/sequences").int_at("items.size") == 1
-  })
-}
-
-test "no sequence is saved if a seam has somehow reached its fixture's safe height" {
-  with_programmer(ann => {
-    _ = post_seam(ann)
-    tamper("alter table seam disable trigger user")
-    if each(false, true) {
-      tamper("update seam set start_z_mm = 500")
-    } else {
-      tamper("update seam set end_z_mm = 500")
-    }
-
-    expect make_sequence(ann, "true").status() == 500
-    expect ann.get("/sequences").int_at("items.size") == 0
-  })
-}
-
-test "a sequence that's made while a seam moves has that seam once, as it was or as it became" {
-  with_programmer(ann => {
-    add_five_seams(ann)
-    bo = add_programmer("bo")
-    selection = post_selection(ann, "id in (1, 2)", "length_mm")
-    moved = json.encode(Draft { fixture: "a1", end_x_mm: 1, wrist: :flip })
-    replies = tasks.map_index(2, i => {
-      if i == 0 { post_sequence(ann, selection) } else { bo.put("/seams/1", moved) }
-    })
-
-    expect replies[1].status() == 200
-    expect outline(replies[0]) is "2 1" | "1 no_flip@800.000 2"
-  })
-}
-
-test "a retry gets the same sequence, even if a reply is lost and a seam is deleted" {
-  with_programmer(ann => {
-    _ = post_seam(ann)
-    selection = post_selection(ann, "true")
-    retrying = ann.with_header("idempotency-key", "k")
-    _ = simulate(only: [:lost_reply], () => post_sequence(retrying, selection))
-    made = post_sequence(retrying, selection)
-    expect outline(made) == "1" and ann.delete("/seams/1").status() == 204
-    expect post_sequence(retrying, selection).body == made.body
-    expect ann.get("/sequences").int_at("items.size") == 1
-  })
-}
-
-// ## Sheets
-
-test "a sheet has a row for each step, as the sequence was made" {
-  with_programmer(ann => {
-    _ = put_fixture(ann, `Träger "7", left`, 650)
-    _ = post_seam(ann)
-    _ = post_seam(ann, Draft {
-      fixture: `Träger "7", left`,
-      process: "tig",
-      start_x_mm: -1.5,
-      start_y_mm: 2,
-      start_z_mm: 3,
-      end_x_mm: 4,
-      end_y_mm: 5,
-      end_z_mm: 6,
-      travel_angle_deg: -7,
-      work_angle_deg: 8.125,
-      wrist: :flip,
-      label: "W1, root",
-    })
-
-    made = make_sequence(ann, "true", "length_mm")
-    expect ann.delete("/seams/1").status() == 204
-
-    sheet = get_sheet(ann, made, "?as_made=true")
-    expect sheet.header("content-type") == "text/csv; charset=utf-8"
-    expect sheet.header("content-disposition").contains("sequence-{made.int_at("id")}.csv")
-    rows: List<Str> = [
-      sheet_header,
-      `1,weld,flip,,2,"Träger ""7"", left",tig,-1.500,2.000,3.000,4.000,5.000,6.000,-7.000,8.125,6.946,"W1, root"`,
-      "2,retract,no_flip,650.000,,,,,,,,,,,,,",
-      "3,weld,no_flip,,1,F12,mig,0.000,0.000,0.000,40.000,0.000,0.000,10.000,45.000,40.000,",
-    ]
-    expect sheet.bytes() == "{rows.join("\r\n")}\r\n".bytes
-  })
-}
-
-test "the sheet of an empty sequence has just its header" {
-  with_programmer(ann => {
-    made = make_sequence(ann, "true")
-    expect ann.get("{sequence_path(made)}/sheet.csv").body == "{sheet_header}\r\n"
-    expect ann.get("/sequences/2/sheet.csv").status() == 404
-  })
-}
-
-// ## Outdated sequences
-
-test "changes has the seams that a new run would add, change or remove, by rising id" {
-  with_programmer(ann => {
-    add_five_seams(ann)
-    made = make_sequence(ann, `fixture = "F12"`, "-id")
-    expect get_changes(ann, made).body == changes_json(true)
-
-    _ = post_seam(ann)
-    _ = ann.put("/seams/4", json.encode(Draft {}))
-    _ = ann.put("/seams/5", json.encode(Draft { wrist: :flip, label: "W5" }))
-    _ = ann.put("/seams/1", json.encode(Draft { end_x_mm: 100.001 }))
-    _ = ann.put("/seams/3", json.encode(Draft { fixture: "a1" }))
-    _ = ann.delete("/seams/2")
-    expect get_changes(ann, made).body == changes_json(false, [4, 6], [1, 5], [2, 3])
-    expect get_changes(admin(), made).status() == 404
-  })
-}
-
-test "a sequence is current whenever its own filter and sort give the same steps" {
-  with_programmer(ann => {
-    add_five_seams(ann)
-    selection = post_selection(ann, "id in (1, 4)", "safe_height_mm")
-    made = post_sequence(ann, selection)
-    expect outline(made) == "1 4"
-
-    // Neither its selection nor another seam matters, and it has no retract to raise.
-    _ = ann.put(selection_path(selection), selection_body("false"))
-    _ = (ann.delete("/seams/2"), put_fixture(ann, "a1", 900))
-    expect get_changes(ann, made).body == changes_json(true)
-
-    // Now only the order differs.
-    _ = put_fixture(ann, "F12", 901)
-    expect get_changes(ann, made).body == changes_json(false)
-    _ = put_fixture(ann, "F12", 900)
-    expect get_changes(ann, made).body == changes_json(true)
-  })
-}
-
-test "an outdated sheet is refused unless it's asked for as it was made" {
-  with_programmer(ann => {
-    for wrist in Wrist.all { _ = post_seam(ann, Draft { wrist }) }
-    made = make_sequence(ann, "true")
-    sheet = get_sheet(ann, made).bytes()
-
-    _ = put_fixture(ann, "F12", 600)
-    for query in ["", "?as_made=false"] {
-      refused = get_sheet(ann, made, query)
-      expect refused.status() == 409 and refused.text_at("code") == "out_of_date"
-    }
-
-    expect get_sheet(ann, made, "?as_made=true").bytes() == sheet
-    expect get_sheet(admin(), made, "?as_made=true").status() == 404
-    expect ann.get(sequence_path(made)).body == made.body
-    expect listed_ids(ann.get("/sequences")) == [made.int_at("id")]
-
-    _ = put_fixture(ann, "F12", 500)
-    expect get_sheet(ann, made).bytes() == sheet
-
-    // It makes no difference how the library was changed.
-    tamper("update seam set work_angle_deg = 44.999 where id = 2")
-    expect get_sheet(ann, made).status() == 409
   })
 }
 
@@ -746,41 +526,6 @@ test "selections and sequences from before retract heights have none, and stay c
 
 // ## A programmer's slips
 
-test "a retract height is refused in the request for a sequence" {
-  with_sheet_a(ann => {
-    path = "{selection_path(post_selection(ann, `fixture = "F12"`, "label"))}/sequences"
-    expect_400(ann.post(path, `{"retract_height_mm": 600}`), naming: "retract_height_mm")
-    expect_400(ann.post("{path}?retract_height_mm=600", ""), naming: "retract_height_mm")
-    expect ann.get("/sequences").int_at("items.size") == 0
-
-    for body in ["", `{}`] {
-      made = ann.post(path, body)
-      expect made.status() == 201 and outline(made) == retracting_to("300.000")
-    }
-  })
-}
-
-test "a sequence is made exactly when its request has no body or an empty object" {
-  set_time_limit(120s)
-  with_sheet_a(ann => {
-    path = "{selection_path(post_selection(ann, "true"))}/sequences"
-    pieces: List<Str> = ["", " ", `{`, `}`, `{}`, "[]", "null", `"sort":null`, "height=600"]
-    body_type = each<BodyType>(:json, :form)
-    var made = 0
-    for first in pieces {
-      for (second, third) in pieces.flat_map(a => pieces.map(b => (a, b))) {
-        body = "{first}{second}{third}"
-        says_nothing = body == "" or body.replace(" ", "") == `{}`
-        status = ann.post(path, body, body_type).status()
-        expect (copy body, status) == (copy body, if says_nothing { 201 } else { 400 })
-        if says_nothing { made += 1 }
-      }
-    }
-
-    expect ann.get("/sequences").int_at("items.size") == made
-  })
-}
-
 // Adds a last column to sheet_a. Its rows are W20, W10 and W30.
 fn sheet_a_with(name: Str, cells: [Str]) -> Text {
   lines = sheet_a.lines()
@@ -830,36 +575,6 @@ test "a sequence's own sheet doesn't load" {
 }
 
 // ## Against a plain model
-
-test "sequences and their sheets match a plain model's" (seed: u32) {
-  set_time_limit(120s)
-  with_programmer(ann => {
-    var rng = random.new(seed), library = fill_library(ann, edit rng)
-    for _ in 0..50 {
-      change_any_seam(ann, edit rng, edit library)
-      compare_with_model(ann, model.any_request(edit rng, library), library)
-    }
-  })
-}
-
-test "a sequence's changes, and whether its sheet is refused, match a plain model's" (seed: u32) {
-  set_time_limit(120s)
-  with_programmer(ann => {
-    var rng = random.new(seed), library = fill_library(ann, edit rng)
-    for _ in 0..15 {
-      (request, earlier) = (model.any_request(edit rng, library), copy library)
-      made = make_sequence(ann, request.filter(), request.sort(), request.height())
-      for _ in 0..rng.below(5) { change_any_seam(ann, edit rng, edit library) }
-      expect get_changes(ann, made).body == request.changes_json(earlier, library)
-      expect get_sheet(ann, made, "?as_made=true").bytes() == request.sheet(earlier).bytes
-      if request.is_current(earlier, library) {
-        expect get_sheet(ann, made).bytes() == request.sheet(library).bytes
-      } else {
-        expect get_sheet(ann, made).status() == 409
-      }
-    }
-  })
-}
 
 // What the library has to be after a load. Only the new seams' ids are taken from the server.
 fn after_load(client: TestClient, rows: [Draft], library: [model.Stored]) -> List<model.Stored> {

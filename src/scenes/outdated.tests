@@ -1,0 +1,97 @@
+// Whether a sequence is still current, and what has changed if it isn't.
+import json
+import keys
+import random
+import server/scenarios
+import ../helpers {
+  Draft, admin, changes_json, get_changes, get_sheet, listed_ids, make_sequence, outline, post_seam,
+  post_selection, post_sequence, put_fixture, selection_body, selection_path, sequence_path,
+}
+import ../model
+import ../values { Wrist }
+import ./against_model { change_any_seam, fill_library }
+import ./setup { add_five_seams, server_keys, tamper, with_programmer }
+
+with scenarios, Keys, keys.KeyChecks = server_keys()
+
+test "changes has the seams that a new run would add, change or remove, by rising id" {
+  with_programmer(ann => {
+    add_five_seams(ann)
+    made = make_sequence(ann, `fixture = "F12"`, "-id")
+    expect get_changes(ann, made).body == changes_json(true)
+
+    _ = post_seam(ann)
+    _ = ann.put("/seams/4", json.encode(Draft {}))
+    _ = ann.put("/seams/5", json.encode(Draft { wrist: :flip, label: "W5" }))
+    _ = ann.put("/seams/1", json.encode(Draft { end_x_mm: 100.001 }))
+    _ = ann.put("/seams/3", json.encode(Draft { fixture: "a1" }))
+    _ = ann.delete("/seams/2")
+    expect get_changes(ann, made).body == changes_json(false, [4, 6], [1, 5], [2, 3])
+    expect get_changes(admin(), made).status() == 404
+  })
+}
+
+test "a sequence is current whenever its own filter and sort give the same steps" {
+  with_programmer(ann => {
+    add_five_seams(ann)
+    selection = post_selection(ann, "id in (1, 4)", "safe_height_mm")
+    made = post_sequence(ann, selection)
+    expect outline(made) == "1 4"
+
+    // Neither its selection nor another seam matters, and it has no retract to raise.
+    _ = ann.put(selection_path(selection), selection_body("false"))
+    _ = (ann.delete("/seams/2"), put_fixture(ann, "a1", 900))
+    expect get_changes(ann, made).body == changes_json(true)
+
+    // Now only the order differs.
+    _ = put_fixture(ann, "F12", 901)
+    expect get_changes(ann, made).body == changes_json(false)
+    _ = put_fixture(ann, "F12", 900)
+    expect get_changes(ann, made).body == changes_json(true)
+  })
+}
+
+test "an outdated sheet is refused unless it's asked for as it was made" {
+  with_programmer(ann => {
+    for wrist in Wrist.all { _ = post_seam(ann, Draft { wrist }) }
+    made = make_sequence(ann, "true")
+    sheet = get_sheet(ann, made).bytes()
+
+    _ = put_fixture(ann, "F12", 600)
+    for query in ["", "?as_made=false"] {
+      refused = get_sheet(ann, made, query)
+      expect refused.status() == 409 and refused.text_at("code") == "out_of_date"
+    }
+
+    expect get_sheet(ann, made, "?as_made=true").bytes() == sheet
+    expect get_sheet(admin(), made, "?as_made=true").status() == 404
+    expect ann.get(sequence_path(made)).body == made.body
+    expect listed_ids(ann.get("/sequences")) == [made.int_at("id")]
+
+    _ = put_fixture(ann, "F12", 500)
+    expect get_sheet(ann, made).bytes() == sheet
+
+    // It makes no difference how the library was changed.
+    tamper("update seam set work_angle_deg = 44.999 where id = 2")
+    expect get_sheet(ann, made).status() == 409
+  })
+}
+
+test "a sequence's changes, and whether its sheet is refused, match a plain model's" (seed: u32) {
+  set_time_limit(120s)
+  with_programmer(ann => {
+    var rng = random.new(seed), library = fill_library(ann, edit rng)
+    for _ in 0..15 {
+      (request, earlier) = (model.any_request(edit rng, library), copy library)
+      made = make_sequence(ann, request.filter(), request.sort(), request.height())
+      for _ in 0..rng.below(5) { change_any_seam(ann, edit rng, edit library) }
+      expect get_changes(ann, made).body == request.changes_json(earlier, library)
+      expect get_sheet(ann, made, "?as_made=true").bytes() == request.sheet(earlier).bytes
+      if request.is_current(earlier, library) {
+        expect get_sheet(ann, made).bytes() == request.sheet(library).bytes
+      } else {
+        expect get_sheet(ann, made).status() == 409
+      }
+    }
+  })
+}
