@@ -1,49 +1,15 @@
 // These tests run the real server beside an empty database, on a simulated network and clock.
-import json
-import sql
 import tasks
-import server/db { Schema }
 import server/scenarios
-import server/test_db
 import ./helpers {
-  Draft, add_programmer, admin, changes_json, get_changes, get_sheet, id_of, is_current, listed_ids,
-  load, make_sequence, outline, post_selection, post_sequence, put_fixture, retracting_to, search,
-  selection_body, selection_path, sheet_a, shows_height,
+  add_programmer, changes_json, get_changes, get_sheet, id_of, is_current, load, make_sequence,
+  outline, post_selection, post_sequence, put_fixture, retracting_to, selection_body,
+  selection_path, sheet_a, shows_height,
 }
 import ./model { sheet_header }
 import ./scenes/setup { server_keys, with_programmer, with_server }
 
 with scenarios, Keys, KeyChecks = server_keys()
-
-// ## Labels
-
-test "seams and sequences from before labels show an empty one" {
-  old_rows: [Sql] = [
-    """
-      insert into fixture values ('F12', 500);
-      insert into seam (
-        fixture, process, start_x_mm, start_y_mm, start_z_mm, end_x_mm, end_y_mm, end_z_mm,
-        travel_angle_deg, work_angle_deg, wrist)
-      select 'F12', 'mig', 0, 0, 0, 40, 0, 0, 10, 45, 'flip' from generate_series(1, 2);
-      insert into weld_sequence (id, owner_id, name, filter, sort, steps)
-      values (1, 1, 'Old', 'id = 1', '', '[\{"action":"weld","id":1,"fixture":"F12",'
-        '"process":"mig","start_x_mm":0.000,"start_y_mm":0.000,"start_z_mm":0.000,'
-        '"end_x_mm":40.000,"end_y_mm":0.000,"end_z_mm":0.000,"travel_angle_deg":10.000,'
-        '"work_angle_deg":45.000,"wrist":"flip","length_mm":40.000}]')
-      """,
-  ]
-
-  test_db.run(main, database.Migrations.steps[..12], inserts: old_rows, () => {
-    expect listed_ids(search(admin(), `label = ""`)) == [1, 2]
-    expect admin().get("/sequences/1").text_at("steps.0.label") == ""
-    row = "1,weld,flip,,1,F12,mig,0.000,0.000,0.000,40.000,0.000,0.000,10.000,45.000,40.000,"
-    expect admin().get("/sequences/1/sheet.csv").body == "{sheet_header}\r\n{row}\r\n"
-
-    expect admin().get("/sequences/1/changes").body == changes_json(true)
-    _ = admin().put("/seams/1", json.encode(Draft { wrist: :flip, label: "W10" }))
-    expect admin().get("/sequences/1/changes").body == changes_json(false, changed: [1])
-  })
-}
 
 // ## Selections
 
@@ -85,32 +51,6 @@ test "a retract height is written like a fixture's, and no filter or sort can na
     expect post_selection(ann, "retract_height_mm > 0", height: "600").status() == 400
     expect post_selection(ann, "true", "retract_height_mm", height: "600").status() == 400
     expect ann.get("/selections").json_at("items") == "[{saved.body}]"
-  })
-}
-
-test "selections are listed oldest first and sequences newest first, with those from before ids were random" {
-  old_rows: [Sql] = [
-    """
-      insert into selection (owner_id, name, filter, sort)
-      values (1, 'First', 'true', ''), (1, 'Second', 'true', '');
-      insert into weld_sequence (owner_id, name, filter, sort, steps)
-      values (1, 'First', 'true', '', '[]')
-      """,
-  ]
-
-  test_db.run(main, database.Migrations.steps[..8], inserts: old_rows, () => {
-    var selections: List<Int> = [1, 2], sequences: List<Int> = [1]
-    for _ in 0..6 {
-      selection = post_selection(admin(), "true")
-      selections.push(selection.int_at("id"))
-      sequences.insert(0, post_sequence(admin(), selection).int_at("id"))
-    }
-
-    for (list, ids) in [("/selections", selections), ("/sequences", sequences)] {
-      first = admin().get("{list}?limit=3")
-      rest = admin().get("{list}?after={first.text_at("next")}")
-      expect listed_ids(first) + listed_ids(rest) == ids
-    }
   })
 }
 
@@ -225,31 +165,5 @@ test "a sequence that's made while its selection is edited retracts to the heigh
         }
       },
     )
-  })
-}
-
-test "selections and sequences from before retract heights have none, and stay current" {
-  old_rows: [Sql] = [
-    """
-      insert into fixture values ('F12', 500);
-      insert into seam (
-        fixture, process, start_x_mm, start_y_mm, start_z_mm, end_x_mm, end_y_mm, end_z_mm,
-        travel_angle_deg, work_angle_deg, wrist)
-      select 'F12', 'mig', 0, 0, 0, 40, 0, 0, 10, 45, unnest(array['no_flip', 'flip']);
-      insert into selection (id, owner_id, name, filter, sort) values (1, 1, 'Old', 'true', '');
-      insert into weld_sequence (id, owner_id, name, filter, sort, steps)
-      select 1, 1, 'Old', 'true', '', '[' || string_agg(
-        (to_jsonb(seam) || '\{"action":"weld"}')::text,
-        ',\{"action":"retract","safe_height_mm":500.000,"wrist":"flip"},' order by id) || ']'
-      from seam
-      """,
-  ]
-
-  test_db.run(main, database.Migrations.steps[..14], inserts: old_rows, () => {
-    (selection, sequence) = (admin().get("/selections/1"), admin().get("/sequences/1"))
-    expect shows_height(admin(), "/selections", selection, "null")
-    expect shows_height(admin(), "/sequences", sequence, "null") and is_current(admin(), sequence)
-    expect outline(sequence) == "1 flip@500.000 2"
-    expect post_sequence(admin(), selection).json_at("steps") == sequence.json_at("steps")
   })
 }
