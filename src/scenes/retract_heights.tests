@@ -1,17 +1,18 @@
-// These tests run the real server beside an empty database, on a simulated network and clock.
+// A selection's own retract height.
+import keys
 import tasks
 import server/scenarios
-import ./helpers {
+import ../helpers {
   add_programmer, changes_json, get_changes, get_sheet, id_of, is_current, load, make_sequence,
   outline, post_selection, post_sequence, put_fixture, retracting_to, selection_body,
   selection_path, sheet_a, shows_height,
 }
-import ./model { sheet_header }
-import ./scenes/setup { server_keys, with_programmer, with_server }
+import ../model { sheet_header }
+import ./setup { server_keys, with_programmer, with_server }
 
-with scenarios, Keys, KeyChecks = server_keys()
+with scenarios, Keys, keys.KeyChecks = server_keys()
 
-// ## Selections
+// ## Saving one
 
 test "a selection's retract height is saved, and a PUT that omits it or sends null clears it" {
   with_programmer(ann => {
@@ -54,7 +55,7 @@ test "a retract height is written like a fixture's, and no filter or sort can na
   })
 }
 
-// ## A selection's retract height
+// ## What it does to sequences
 
 test "a selection sets its sequences' retract height, and each sequence keeps its own" {
   with_server(() => {
