@@ -2,16 +2,14 @@
 import keys
 import tasks
 import server/scenarios { wait }
-import ../helpers { add_programmer, admin, load, put_fixture, sheet_a, with_token }
+import ../helpers { admin, load, put_fixture, sheet_a, with_token }
 import ./every_route { every_request }
 import ./setup { server_keys, while_tables_are_locked, with_programmer, with_server }
 
 with scenarios, Keys, keys.KeyChecks = server_keys()
 
 test "only an admin hands out tokens, and a new token ends the last one" {
-  with_server(() => {
-    ann = add_programmer("ann")
-    expect put_fixture(ann, "F12").status() == 200
+  with_programmer(ann => {
     expect ann.post("/accounts", `{"name":"eve","role":"admin"}`).status() == 403
     expect ann.post("/accounts/2/token", "").status() == 403
     expect admin().post("/accounts/3/token", "").status() == 404

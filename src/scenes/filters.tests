@@ -8,7 +8,7 @@ import ../helpers {
 }
 import ../model
 import ./against_model { compare_with_model, fill_library }
-import ./setup { add_five_seams, server_keys, tamper, with_programmer, with_sheet_a }
+import ./setup { add_five_seams, server_keys, tamper, with_programmer, with_sheet_a_left_alone }
 
 with scenarios, Keys, keys.KeyChecks = server_keys()
 
@@ -138,7 +138,7 @@ fn force_filter(selection: Reply, filter: Str) {
 }
 
 test "a filter with a mistyped wrist is refused" {
-  with_sheet_a(ann => {
+  with_sheet_a_left_alone(ann => {
     saved = post_selection(ann, "true")
     for filter in [
       `wrist in ("flip", "no-flip")`,
@@ -160,7 +160,7 @@ test "a filter with a mistyped wrist is refused" {
 }
 
 test "a selection and a sequence that were saved with a mistyped wrist still work" {
-  with_sheet_a(ann => {
+  with_sheet_a_left_alone(ann => {
     (selection, filter) = (post_selection(ann, "true", "label"), `wrist != "noflip"`)
     plain = post_sequence(ann, selection)
     force_filter(selection, filter)

@@ -11,7 +11,10 @@ import ../helpers {
 }
 import ../model
 import ./against_model { compare_with_model, fill_library }
-import ./setup { server_keys, tamper, while_locked, with_programmer, with_server, with_sheet_a }
+import ./setup {
+  server_keys, tamper, while_locked, with_programmer, with_server, with_sheet_a,
+  with_sheet_a_left_alone,
+}
 
 with scenarios, Keys, keys.KeyChecks = server_keys()
 
@@ -23,7 +26,7 @@ test "a fixture is loaded and revised, and its sequences go out of date" {
 
     // A first load.
     expect load(ann, "F12", sheet_a).status() == 404
-    first = load(ann, "F12&safe_height_mm=300", sheet_a)
+    first = load(ann, query_a, sheet_a)
     expect first.status() == 200
     expect first.body == `{"added":["W10","W20","W30"],"changed":[],"removed":[],"unchanged":0}`
     (w10, w20, w30) = (id_of(ann, "W10"), id_of(ann, "W20"), id_of(ann, "W30"))
@@ -43,9 +46,9 @@ test "a fixture is loaded and revised, and its sequences go out of date" {
     expect post_seam(bo, Draft { start_z_mm: 150, end_z_mm: 150 }).status() == 201
     unrevised = library_text(bo)
     report = `{"added":["W40"],"changed":["W20"],"removed":["","W30"],"unchanged":1}`
-    expect load(bo, "F12&safe_height_mm=120&dry_run=true", sheet_b).body == report
+    expect load(bo, "{query_b}&dry_run=true", sheet_b).body == report
     expect library_text(bo) == unrevised
-    expect load(bo, "F12&safe_height_mm=120", sheet_b).body == report
+    expect load(bo, query_b, sheet_b).body == report
     expect bo.get("/fixtures/F12").json_at("safe_height_mm") == "120.000"
     w40 = id_of(bo, "W40")
     expect listed_ids(search(bo, "true", "label")) == [w10, w20, w40]
@@ -149,19 +152,19 @@ test "a load that's refused or only tried creates no fixture" {
     for (query, sheet, status) in [
       ("F12&dry_run=true", sheet_a, 404),
       ("F12", "", 404),
-      ("F12&safe_height_mm=300&dry_run=true", sheet_a, 200),
+      ("{query_a}&dry_run=true", sheet_a, 200),
       ("F12&safe_height_mm=20", sheet_a, 422),
       ("F12&safe_height_mm=300.0001", sheet_a, 400),
       ("F12&safe_height_mm=1000001", sheet_a, 400),
       ("F12&safe_height_mm=", sheet_a, 400),
-      ("F12&safe_height_mm=300&dry_run=", sheet_a, 400),
-      ("F12&safe_height_mm=300&dry_run=maybe", sheet_a, 400),
+      ("{query_a}&dry_run=", sheet_a, 400),
+      ("{query_a}&dry_run=maybe", sheet_a, 400),
       ("%3DF12&safe_height_mm=300", sheet_a, 400),
     ] {
       expect load(admin(), query, sheet).status() == status
     }
 
-    expect load(anonymous(), "F12&safe_height_mm=300", sheet_a).status() == 401
+    expect load(anonymous(), query_a, sheet_a).status() == 401
     expect library_text(admin()) == empty
   })
 }
@@ -198,7 +201,7 @@ fn sheet_a_with(name: Str, cells: [Str]) -> Text {
 const no_difference: Str = `{"added":[],"changed":[],"removed":[],"unchanged":3}`
 
 test "a sheet's safe heights have to be the one that the load leaves" {
-  with_sheet_a(ann => {
+  with_sheet_a_left_alone(ann => {
     sheet = sheet_a_with("safe_height_mm", ["500", "", "5.000004E2"])
     expect problems_in(load(ann, "F12", sheet)) == "2:safe_height_mm 4:safe_height_mm"
     expect load(ann, "F12&safe_height_mm=500&dry_run=true", sheet).body == no_difference
@@ -211,7 +214,7 @@ test "a sheet's safe heights have to be the one that the load leaves" {
 }
 
 test "another fixture's sheet is refused however its column is headed" {
-  with_sheet_a(ann => {
+  with_sheet_a_left_alone(ann => {
     for name in ["Fixture", " FIXTURE "] {
       expect problems_in(load(ann, "F12", sheet_a_with(name, ["F12", "F13", "F12"]))) == "3:fixture"
     }
@@ -224,7 +227,7 @@ test "another fixture's sheet is refused however its column is headed" {
 }
 
 test "a sequence's own sheet doesn't load" {
-  with_sheet_a(ann => {
+  with_sheet_a_left_alone(ann => {
     for filter in [`fixture = "F12" and wrist = "no_flip"`, `fixture = "F12"`] {
       refusal = load(ann, "F12", get_sheet(ann, make_sequence(ann, filter, "label")).body)
       expect problems_in(refusal) == "1:" and refusal.text_at("code") == "bad_sheet"
@@ -271,9 +274,8 @@ const revision_b: Str = "W10:50.000 120.000 W20:150.001 W40:80.000"
 
 test "no sequence mixes two revisions while programmers load them at once" {
   set_time_limit(120s)
-  with_programmer(ann => {
+  with_sheet_a(ann => {
     (bo, cy) = (add_programmer("bo"), add_programmer("cy"))
-    _ = load(ann, query_a, sheet_a)
     selection = post_selection(ann, "true", "label")
     first = post_sequence(ann, selection)
     first_sheet = get_sheet(ann, first).bytes()
@@ -325,9 +327,8 @@ test "a load isn't refused because a seam is given one of its labels at the same
 }
 
 test "a load starts again if a seam that it would update goes or is relabelled meanwhile" {
-  with_programmer(ann => {
+  with_sheet_a(ann => {
     bo = add_programmer("bo")
-    _ = load(ann, query_a, sheet_a)
     (path, is_deleted) = ("/seams/{id_of(ann, "W20")}", each(true, false))
 
     // In a small table Postgres would see a conflict anyway, as the rows share their index pages.
@@ -361,8 +362,7 @@ test "a load starts again if a seam that it would update goes or is relabelled m
 }
 
 test "a load that the database refuses partway leaves nothing behind" {
-  with_programmer(ann => {
-    _ = load(ann, query_a, sheet_a)
+  with_sheet_a(ann => {
     unrevised = library_text(ann)
     tamper("alter table seam add check (label <> 'W40')")
     expect load(ann, query_b, sheet_b).status() == 400
@@ -372,8 +372,7 @@ test "a load that the database refuses partway leaves nothing behind" {
 
 test "a load is whole or not done after a crash or a lost reply, and a retry gets its report" {
   set_time_limit(120s)
-  with_programmer(ann => {
-    _ = load(ann, query_a, sheet_a)
+  with_sheet_a(ann => {
     retrying = ann.with_header("idempotency-key", "k")
     _ = simulate(only: [:crash, :lost_reply], () => load(retrying, query_b, sheet_b))
     expect [revision_a, revision_b].has(revision_in(make_sequence(ann, "true", "label")))

@@ -4,7 +4,7 @@ import server/scenarios { anonymous }
 import server/test_db
 import ../helpers { admin, expect_400, id_of, listed_ids, load, put_fixture, query_a, sheet_a }
 import ./every_route { every_request }
-import ./setup { server_keys, tamper, with_server, with_sheet_a }
+import ./setup { server_keys, tamper, with_server, with_sheet_a_left_alone }
 
 with scenarios, Keys, keys.KeyChecks = server_keys()
 
@@ -41,7 +41,7 @@ test "a write with a parameter that its route doesn't take is refused, and chang
 }
 
 test "a load with a misspelt parameter is refused" {
-  with_sheet_a(ann => {
+  with_sheet_a_left_alone(ann => {
     only_w20 = sheet_a.lines()[..2].join("\n")
     for name in ["dryrun", "dry-run", "DRY_RUN"] {
       expect_400(load(ann, "F12&{name}=true", only_w20), naming: name)
@@ -58,7 +58,7 @@ test "a load with a misspelt parameter is refused" {
 }
 
 test "only a load has a dry run, and a GET ignores a parameter that it doesn't take" {
-  with_sheet_a(ann => {
+  with_sheet_a_left_alone(ann => {
     expect_400(ann.delete("/seams/{id_of(ann, "W10")}?dry_run=true"), naming: "dry_run")
     expect_400(ann.put("/fixtures/F12?dry_run=true", `{"safe_height_mm":400}`), naming: "dry_run")
     expect listed_ids(ann.get("/seams?x=1")) == [1, 2, 3]

@@ -4,11 +4,11 @@ import tasks
 import server/scenarios
 import ../helpers {
   add_programmer, changes_json, get_changes, get_sheet, id_of, is_current, load, make_sequence,
-  outline, post_selection, post_sequence, put_fixture, retracting_to, selection_body,
+  outline, post_selection, post_sequence, put_fixture, query_a, retracting_to, selection_body,
   selection_path, sheet_a, shows_height,
 }
 import ../model { sheet_header }
-import ./setup { server_keys, with_programmer, with_server }
+import ./setup { server_keys, with_programmer, with_server, with_sheet_a }
 
 with scenarios, Keys, keys.KeyChecks = server_keys()
 
@@ -60,7 +60,7 @@ test "a retract height is written like a fixture's, and no filter or sort can na
 test "a selection sets its sequences' retract height, and each sequence keeps its own" {
   with_server(() => {
     (ann, bo, f12) = (add_programmer("ann"), add_programmer("bo"), `fixture = "F12"`)
-    _ = load(ann, "F12&safe_height_mm=300", sheet_a)
+    _ = load(ann, query_a, sheet_a)
     expect ["W10", "W20", "W30"].map(label => id_of(ann, label)) == [2, 1, 3]
 
     // Without it.
@@ -120,8 +120,7 @@ test "a selection sets its sequences' retract height, and each sequence keeps it
 }
 
 test "no retract height brings the torch below a fixture's safe height, even one raised later" {
-  with_programmer(ann => {
-    _ = load(ann, "F12&safe_height_mm=300", sheet_a)
+  with_sheet_a(ann => {
     low = make_sequence(ann, "true", "label", "10")
     expect outline(low) == retracting_to("300.000") and is_current(ann, low)
     expect shows_height(ann, "/sequences", low, "10.000")
@@ -140,9 +139,8 @@ test "no retract height brings the torch below a fixture's safe height, even one
 
 test "a sequence that's made while its selection is edited retracts to the height that it shows" {
   set_time_limit(120s)
-  with_programmer(ann => {
+  with_sheet_a(ann => {
     bo = add_programmer("bo")
-    _ = load(ann, "F12&safe_height_mm=300", sheet_a)
     selection = post_selection(ann, "true", "label", "400")
     plain = make_sequence(bo, "true", "label")
 

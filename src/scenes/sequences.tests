@@ -11,7 +11,7 @@ import ../helpers {
 }
 import ../model { sheet_header }
 import ./against_model { change_any_seam, compare_with_model, fill_library }
-import ./setup { add_five_seams, server_keys, tamper, with_programmer, with_sheet_a }
+import ./setup { add_five_seams, server_keys, tamper, with_programmer, with_sheet_a_left_alone }
 
 with scenarios, Keys, keys.KeyChecks = server_keys()
 
@@ -75,7 +75,7 @@ test "a retry gets the same sequence, even if a reply is lost and a seam is dele
 // ## The request takes no settings
 
 test "a retract height is refused in the request for a sequence" {
-  with_sheet_a(ann => {
+  with_sheet_a_left_alone(ann => {
     path = "{selection_path(post_selection(ann, `fixture = "F12"`, "label"))}/sequences"
     expect_400(ann.post(path, `{"retract_height_mm": 600}`), naming: "retract_height_mm")
     expect_400(ann.post("{path}?retract_height_mm=600", ""), naming: "retract_height_mm")
@@ -90,7 +90,7 @@ test "a retract height is refused in the request for a sequence" {
 
 test "a sequence is made exactly when its request has no body or an empty object" {
   set_time_limit(120s)
-  with_sheet_a(ann => {
+  with_sheet_a_left_alone(ann => {
     path = "{selection_path(post_selection(ann, "true"))}/sequences"
     pieces: List<Str> = ["", " ", `{`, `}`, `{}`, "[]", "null", `"sort":null`, "height=600"]
     body_type = each<BodyType>(:json, :form)

@@ -30,11 +30,18 @@ pub fn with_programmer(scene: fn(TestClient)) {
   })
 }
 
-// Starts with sheet_a in F12, whose safe height is 300 mm. The scene has to leave the library so.
+// Starts with a programmer, and sheet_a in F12, whose safe height is 300 mm.
 pub fn with_sheet_a(scene: fn(TestClient)) {
   with_server(() => {
     ann = add_programmer("ann")
     expect load(ann, query_a, sheet_a).status() == 200
+    scene(ann)
+  })
+}
+
+// The same, for a scene that mustn't change any fixture or seam.
+pub fn with_sheet_a_left_alone(scene: fn(TestClient)) {
+  with_sheet_a(ann => {
     loaded = library_text(ann)
     scene(ann)
     expect library_text(ann) == loaded
