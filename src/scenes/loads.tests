@@ -5,96 +5,75 @@ import random
 import tasks
 import server/scenarios { Reply, TestClient, anonymous, wait }
 import ../helpers {
-  Draft, add_programmer, admin, cad_header, changes_json, get_changes, get_sheet, id_of,
-  library_text, listed_ids, load, make_sequence, outline, post_seam, post_selection, post_sequence,
-  problems_in, put_fixture, query_a, query_b, search, selection_path, sheet_a, sheet_b,
+  Draft, add_programmer, admin, cad_header, get_changes, get_sheet, id_of, is_current, library_text,
+  listed_ids, load, make_sequence, post_seam, post_selection, post_sequence, problems_in,
+  put_fixture, query_a, query_b, search, sheet_a, sheet_b,
 }
 import ../model
 import ./against_model { compare_with_model, fill_library }
 import ./setup {
   server_keys, tamper, while_locked, with_programmer, with_server, with_sheet_a,
-  with_sheet_a_left_alone,
+  with_sheet_a_left_alone, with_sheet_b,
 }
 
 with scenarios, Keys, keys.KeyChecks = server_keys()
 
 // ## What a load does
 
-test "a fixture is loaded and revised, and its sequences go out of date" {
-  with_server(() => {
-    (ann, bo) = (add_programmer("ann"), add_programmer("bo"))
+const no_difference: Str = `{"added":[],"changed":[],"removed":[],"unchanged":3}`
 
-    // A first load.
+test "a first load needs a safe height, and then creates the fixture" {
+  with_server(() => {
+    ann = add_programmer("ann")
     expect load(ann, "F12", sheet_a).status() == 404
     first = load(ann, query_a, sheet_a)
     expect first.status() == 200
     expect first.body == `{"added":["W10","W20","W30"],"changed":[],"removed":[],"unchanged":0}`
-    (w10, w20, w30) = (id_of(ann, "W10"), id_of(ann, "W20"), id_of(ann, "W30"))
-    expect w20 < w10 < w30
-    expect load(ann, "F12", sheet_a).body == `{"added":[],"changed":[],"removed":[],"unchanged":3}`
+  })
+}
 
-    // A sequence by label.
-    selection = post_selection(ann, `fixture = "F12"`, "label")
-    s = post_sequence(ann, selection)
-    expect outline(s) == "{w10} flip@300.000 {w20} no_flip@300.000 {w30}"
-    sheet_of_s = get_sheet(ann, s)
-    expect sheet_of_s.body.lines()[1].ends_with(",50.000,W10")
-    expect get_changes(ann, s).body == `{"current":true,"added":[],"changed":[],"removed":[]}`
-    expect get_changes(bo, s).status() == 404
+test "new seams get rising ids in the order of their rows" {
+  with_sheet_a(ann => {
+    expect ["W20", "W10", "W30"].map(label => id_of(ann, label)) == [1, 2, 3]
+  })
+}
 
-    // A revision.
-    expect post_seam(bo, Draft { start_z_mm: 150, end_z_mm: 150 }).status() == 201
-    unrevised = library_text(bo)
-    report = `{"added":["W40"],"changed":["W20"],"removed":["","W30"],"unchanged":1}`
-    expect load(bo, "{query_b}&dry_run=true", sheet_b).body == report
-    expect library_text(bo) == unrevised
-    expect load(bo, query_b, sheet_b).body == report
+test "loading the same sheet again changes nothing" {
+  with_sheet_a_left_alone(ann => { expect load(ann, "F12", sheet_a).body == no_difference })
+}
+
+// It has no label, and is above the safe height that query_b gives.
+const high_seam = Draft { start_z_mm: 150, end_z_mm: 150 }
+
+// The report for sheet_b, if F12 has sheet_a and the high seam.
+const report_of_b: Str = `{"added":["W40"],"changed":["W20"],"removed":["","W30"],"unchanged":1}`
+
+test "a revision leaves just its rows and its safe height, and a row keeps its seam's id" {
+  with_sheet_a(ann => {
+    (bo, w10, w20) = (add_programmer("bo"), id_of(ann, "W10"), id_of(ann, "W20"))
+    expect post_seam(bo, high_seam).status() == 201
+    expect load(bo, query_b, sheet_b).body == report_of_b
     expect bo.get("/fixtures/F12").json_at("safe_height_mm") == "120.000"
-    w40 = id_of(bo, "W40")
-    expect listed_ids(search(bo, "true", "label")) == [w10, w20, w40]
-    (longer, new) = (bo.get("/seams/{w20}"), bo.get("/seams/{w40}"))
+    expect listed_ids(search(bo, "true", "label")) == [w10, w20, id_of(bo, "W40")]
+  })
+}
+
+test "a dry run gives the revision's report, and changes nothing" {
+  with_sheet_a(_ => {
+    bo = add_programmer("bo")
+    expect post_seam(bo, high_seam).status() == 201
+    unrevised = library_text(bo)
+    expect load(bo, "{query_b}&dry_run=true", sheet_b).body == report_of_b
+    expect library_text(bo) == unrevised
+  })
+}
+
+test "a CAD sheet's numbers are saved rounded, with halves away from zero" {
+  with_sheet_b(ann => {
+    longer = ann.get("/seams/{id_of(ann, "W20")}")
     expect longer.json_at("end_x_mm") == "150.001" and longer.json_at("work_angle_deg") == "-45.001"
+    new = ann.get("/seams/{id_of(ann, "W40")}")
     expect new.json_at("end_z_mm") == "100.000" and new.json_at("length_mm") == "80.000"
-
-    // The old sequence.
-    expect get_changes(ann, s).body == changes_json(false, [w40], [w20], [w30])
-    expect get_sheet(ann, s).status() == 409 and get_sheet(ann, s).text_at("code") == "out_of_date"
-    expect get_sheet(ann, s, "?as_made=true").bytes() == sheet_of_s.bytes()
-
-    // Only the height.
-    t = post_sequence(ann, selection)
-    expect outline(t) == "{w10} flip@120.000 {w20} {w40}"
-    expect ann.delete(selection_path(selection)).status() == 204
-    expect get_changes(ann, t).body == changes_json(true)
-    _ = put_fixture(ann, "F12", 200)
-    expect get_changes(ann, t).body == changes_json(false) and get_sheet(ann, t).status() == 409
-    _ = put_fixture(ann, "F12", 120)
-    expect get_sheet(ann, t).status() == 200
-
-    // Too low after rounding, and several problems.
-    revised = library_text(ann)
-    bad = sheet_a
-      .replace("\nW20,mig,flip", "\n\nW20,mig,flop")
-      .replace("-45", "400")
-      .replace("W30", "W10")
-    for dry_run in ["", "&dry_run=true"] {
-      expect problems_in(load(ann, "F12&safe_height_mm=100{dry_run}", sheet_b)) == "4:end_z_mm"
-      expect problems_in(load(ann, "F12{dry_run}", bad)) == "3:wrist 3:work_angle_deg 5:label"
-      expect problems_in(load(ann, "F12{dry_run}", cad_header)) == "1:"
-    }
-
-    expect library_text(ann) == revised and get_changes(ann, t).body == changes_json(true)
-
-    // Labels one at a time.
-    expect post_seam(ann, Draft { label: "W10" }).status() == 409
-    _ = put_fixture(ann, "F13")
-    other = post_seam(ann, Draft { fixture: "F13", label: "W10" })
-    expect other.status() == 201
-    path = "/seams/{other.int_at("id")}"
-    expect ann.put(path, json.encode(Draft { fixture: "F13" })).text_at("label") == "W10"
-    _ = ann.put(path, json.encode(Draft { fixture: "F13", label: "" }))
-    expect listed_ids(search(ann, `label = ""`)) == [other.int_at("id")]
-    expect get_changes(ann, t).body == changes_json(true)
   })
 }
 
@@ -146,6 +125,32 @@ test "loads, and what they do to sequences, match a plain model's" (seed: u32) {
 
 // ## Loads that are refused
 
+// Sends the sheet as a load and as a dry run. Neither may change the library or outdate a sequence.
+fn expect_problems(client: TestClient, query: Str, sheet: Str, problems: Str) {
+  (library, made) = (library_text(client), make_sequence(client, `fixture = "F12"`, "label"))
+  for dry_run in ["", "&dry_run=true"] {
+    expect problems_in(load(client, "{query}{dry_run}", sheet)) == problems
+  }
+
+  expect library_text(client) == library and is_current(client, made)
+}
+
+test "a seam that's rounded up to the load's safe height is refused" {
+  with_sheet_b(ann => expect_problems(ann, "F12&safe_height_mm=100", sheet_b, "4:end_z_mm"))
+}
+
+test "a bad sheet's problems are all reported, by line and then from left to right" {
+  bad = sheet_a
+    .replace("\nW20,mig,flip", "\n\nW20,mig,flop")
+    .replace("-45", "400")
+    .replace("W30", "W10")
+  with_sheet_b(ann => expect_problems(ann, "F12", bad, "3:wrist 3:work_angle_deg 5:label"))
+}
+
+test "a sheet with no rows is refused" {
+  with_sheet_b(ann => expect_problems(ann, "F12", cad_header, "1:"))
+}
+
 test "a load that's refused or only tried creates no fixture" {
   with_server(() => {
     empty = library_text(admin())
@@ -182,13 +187,21 @@ test "a load accepts just the fixture names that a path does" {
   })
 }
 
-test "a sheet can have 4 MiB, and its rows are checked against the height that the fixture has" {
+// The last cell is a note, which can be filled out.
+const just_below_500: Text = "{cad_header},note\nW1,mig,flip,0,0,0,0,0,499.999,0,0,"
+
+test "a sheet can have 4 MiB" {
   with_programmer(ann => {
-    start = "{cad_header},note\nW1,mig,flip,0,0,0,0,0,499.999,0,0,"
-    largest = start + "x".repeat((4 << 20) - start.size)
+    largest = just_below_500 + "x".repeat((4 << 20) - just_below_500.size)
     expect load(ann, "F12", largest + "x").status() == 413
     expect load(ann, "F12", largest).json_at("added") == `["W1"]`
-    expect problems_in(load(ann, "F12", start.replace("499.999", "500"))) == "2:end_z_mm"
+  })
+}
+
+test "without a safe height, a load's rows are checked against the one that the fixture has" {
+  with_programmer(ann => {
+    expect load(ann, "F12", just_below_500).json_at("added") == `["W1"]`
+    expect problems_in(load(ann, "F12", just_below_500.replace("499.999", "500"))) == "2:end_z_mm"
   })
 }
 
@@ -197,8 +210,6 @@ fn sheet_a_with(name: Str, cells: [Str]) -> Text {
   lines = sheet_a.lines()
   "{lines[0]},{name}\n" + List.filled_by(3, row => "{lines[row + 1]},{cells[row]}\n").join("")
 }
-
-const no_difference: Str = `{"added":[],"changed":[],"removed":[],"unchanged":3}`
 
 test "a sheet's safe heights have to be the one that the load leaves" {
   with_sheet_a_left_alone(ann => {

@@ -4,15 +4,24 @@ import keys
 import random
 import server/scenarios
 import ../helpers {
-  Draft, admin, changes_json, get_changes, get_sheet, listed_ids, make_sequence, outline, post_seam,
-  post_selection, post_sequence, put_fixture, selection_body, selection_path, sequence_path,
+  Draft, add_programmer, admin, changes_json, get_changes, get_sheet, id_of, is_current, listed_ids,
+  load, make_sequence, outline, post_seam, post_selection, post_sequence, put_fixture, query_b,
+  search, selection_body, selection_path, sequence_path, sheet_b,
 }
 import ../model
 import ../values { Wrist }
 import ./against_model { change_any_seam, fill_library }
-import ./setup { add_five_seams, server_keys, tamper, with_programmer }
+import ./setup { add_five_seams, server_keys, tamper, with_programmer, with_sheet_a, with_sheet_b }
 
 with scenarios, Keys, keys.KeyChecks = server_keys()
+
+test "a new sequence is current, and only its owner can ask" {
+  with_sheet_a(ann => {
+    made = make_sequence(ann, `fixture = "F12"`, "label")
+    expect get_changes(ann, made).body == `{"current":true,"added":[],"changed":[],"removed":[]}`
+    expect get_changes(add_programmer("bo"), made).status() == 404
+  })
+}
 
 test "changes has the seams that a new run would add, change or remove, by rising id" {
   with_programmer(ann => {
@@ -74,6 +83,50 @@ test "an outdated sheet is refused unless it's asked for as it was made" {
     // It makes no difference how the library was changed.
     tamper("update seam set work_angle_deg = 44.999 where id = 2")
     expect get_sheet(ann, made).status() == 409
+  })
+}
+
+test "a revision outdates a sequence, and a new one from its selection welds the revision" {
+  with_sheet_a(ann => {
+    (w10, w20, w30) = (id_of(ann, "W10"), id_of(ann, "W20"), id_of(ann, "W30"))
+    selection = post_selection(ann, `fixture = "F12"`, "label")
+    made = post_sequence(ann, selection)
+    sheet = get_sheet(ann, made).bytes()
+
+    _ = load(add_programmer("bo"), query_b, sheet_b)
+    w40 = id_of(ann, "W40")
+    expect get_changes(ann, made).body == changes_json(false, [w40], [w20], [w30])
+    refused = get_sheet(ann, made)
+    expect refused.status() == 409 and refused.text_at("code") == "out_of_date"
+    expect get_sheet(ann, made, "?as_made=true").bytes() == sheet
+    expect outline(post_sequence(ann, selection)) == "{w10} flip@120.000 {w20} {w40}"
+  })
+}
+
+test "a sequence whose selection is deleted is outdated only while its retracts would move" {
+  with_sheet_b(ann => {
+    selection = post_selection(ann, `fixture = "F12"`, "label")
+    made = post_sequence(ann, selection)
+    expect ann.delete(selection_path(selection)).status() == 204
+    expect is_current(ann, made)
+
+    _ = put_fixture(ann, "F12", 200)
+    expect get_changes(ann, made).body == changes_json(false)
+    expect get_sheet(ann, made).status() == 409
+    _ = put_fixture(ann, "F12", 120)
+    expect is_current(ann, made)
+  })
+}
+
+test "a sequence stays current while one of its labels comes and goes on another fixture" {
+  with_sheet_b(ann => {
+    made = make_sequence(ann, `fixture = "F12"`, "label")
+    _ = put_fixture(ann, "F13")
+    id = post_seam(ann, Draft { fixture: "F13", label: "W10" }).int_at("id")
+    expect ann.put("/seams/{id}", json.encode(Draft { fixture: "F13" })).text_at("label") == "W10"
+    _ = ann.put("/seams/{id}", json.encode(Draft { fixture: "F13", label: "" }))
+    expect listed_ids(search(ann, `label = ""`)) == [id]
+    expect is_current(ann, made)
   })
 }
 

@@ -5,7 +5,7 @@ import tasks
 import server/scenarios
 import server/test_db
 import ../helpers { Draft, add_programmer, admin, listed_ids, post_seam, put_fixture, search }
-import ./setup { server_keys, with_programmer }
+import ./setup { server_keys, with_programmer, with_sheet_b }
 
 with scenarios, Keys, keys.KeyChecks = server_keys()
 
@@ -119,6 +119,14 @@ test "a PUT keeps a label that it omits, and clears one with an empty text" {
     expect listed_ids(search(ann, `label = ""`)).is_empty()
     expect ann.put("/seams/1", json.encode(Draft { label: "" })).text_at("label") == ""
     expect listed_ids(search(ann, `label = ""`)) == [1]
+  })
+}
+
+test "a label that was loaded is taken in its own fixture only" {
+  with_sheet_b(ann => {
+    expect post_seam(ann, Draft { label: "W10" }).status() == 409
+    _ = put_fixture(ann, "F13")
+    expect post_seam(ann, Draft { fixture: "F13", label: "W10" }).status() == 201
   })
 }
 

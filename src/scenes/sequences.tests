@@ -11,7 +11,9 @@ import ../helpers {
 }
 import ../model { sheet_header }
 import ./against_model { change_any_seam, compare_with_model, fill_library }
-import ./setup { add_five_seams, server_keys, tamper, with_programmer, with_sheet_a_left_alone }
+import ./setup {
+  add_five_seams, server_keys, tamper, with_programmer, with_sheet_a, with_sheet_a_left_alone,
+}
 
 with scenarios, Keys, keys.KeyChecks = server_keys()
 
@@ -207,6 +209,14 @@ test "a sheet has a row for each step, as the sequence was made" {
       "3,weld,no_flip,,1,F12,mig,0.000,0.000,0.000,40.000,0.000,0.000,10.000,45.000,40.000,",
     ]
     expect sheet.bytes() == "{rows.join("\r\n")}\r\n".bytes
+  })
+}
+
+test "loaded seams can be welded by label, and each one's label ends its row of the sheet" {
+  with_sheet_a(ann => {
+    made = make_sequence(ann, `fixture = "F12"`, "label")
+    expect outline(made) == retracting_to("300.000")
+    expect get_sheet(ann, made).body.lines()[1].ends_with(",50.000,W10")
   })
 }
 

@@ -8,7 +8,8 @@ import server/scenarios { TestClient, wait }
 import server/test_db
 import ../database
 import ../helpers {
-  Draft, add_programmer, admin_token, library_text, load, post_seam, put_fixture, query_a, sheet_a,
+  Draft, add_programmer, admin_token, library_text, load, post_seam, put_fixture, query_a, query_b,
+  sheet_a, sheet_b,
 }
 import ../main
 
@@ -45,6 +46,14 @@ pub fn with_sheet_a_left_alone(scene: fn(TestClient)) {
     loaded = library_text(ann)
     scene(ann)
     expect library_text(ann) == loaded
+  })
+}
+
+// Starts with sheet_a revised to sheet_b, and a safe height of 120 mm.
+pub fn with_sheet_b(scene: fn(TestClient)) {
+  with_sheet_a(ann => {
+    expect load(ann, query_b, sheet_b).status() == 200
+    scene(ann)
   })
 }
 
