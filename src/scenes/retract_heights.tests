@@ -4,11 +4,11 @@ import tasks
 import server/scenarios
 import ../helpers {
   add_programmer, changes_json, get_changes, get_sheet, id_of, is_current, load, make_sequence,
-  outline, post_selection, post_sequence, put_fixture, query_a, retracting_to, selection_body,
+  outline, post_selection, post_sequence, put_fixture, retracting_to, selection_body,
   selection_path, sheet_a, shows_height,
 }
 import ../model { sheet_header }
-import ./setup { server_keys, with_programmer, with_server, with_sheet_a }
+import ./setup { server_keys, with_programmer, with_sheet_a, with_sheet_a_left_alone }
 
 with scenarios, Keys, keys.KeyChecks = server_keys()
 
@@ -36,7 +36,7 @@ test "a selection's retract height is saved, and a PUT that omits it or sends nu
   })
 }
 
-test "a retract height is written like a fixture's, and no filter or sort can name it" {
+test "a retract height is written like a fixture's, or is null" {
   with_programmer(ann => {
     saved = post_selection(ann, "true", height: "600")
     for height in ["450.0004", "1000000.001", "-1000000.001", "1e30", "true", `""`, "[600]"] {
@@ -49,73 +49,110 @@ test "a retract height is written like a fixture's, and no filter or sort can na
       }
     }
 
-    expect post_selection(ann, "retract_height_mm > 0", height: "600").status() == 400
-    expect post_selection(ann, "true", "retract_height_mm", height: "600").status() == 400
     expect ann.get("/selections").json_at("items") == "[{saved.body}]"
+    expect post_selection(ann, "true", height: "null").status() == 201
+  })
+}
+
+test "no filter or sort can name the retract height" {
+  with_programmer(ann => {
+    for height in ["", "600"] {
+      expect post_selection(ann, "retract_height_mm > 0", height: height).status() == 400
+      expect post_selection(ann, "true", "retract_height_mm", height).status() == 400
+    }
+
+    expect ann.get("/selections").json_at("items") == "[]"
   })
 }
 
 // ## What it does to sequences
 
-test "a selection sets its sequences' retract height, and each sequence keeps its own" {
-  with_server(() => {
-    (ann, bo, f12) = (add_programmer("ann"), add_programmer("bo"), `fixture = "F12"`)
-    _ = load(ann, query_a, sheet_a)
-    expect ["W10", "W20", "W30"].map(label => id_of(ann, label)) == [2, 1, 3]
+const f12: Str = `fixture = "F12"`
 
-    // Without it.
-    plain = post_selection(ann, f12, "label")
-    p = post_sequence(ann, plain)
-    expect shows_height(ann, "/selections", plain, "null")
-    expect shows_height(ann, "/sequences", p, "null") and outline(p) == retracting_to("300.000")
+test "without a retract height, a sequence shows null and retracts to its fixture's safe height" {
+  with_sheet_a(ann => {
+    selection = post_selection(ann, f12, "label")
+    made = post_sequence(ann, selection)
+    expect shows_height(ann, "/selections", selection, "null")
+    expect shows_height(ann, "/sequences", made, "null")
+    expect outline(made) == retracting_to("300.000")
+  })
+}
 
-    // With it.
-    raised = post_selection(bo, f12, "label", "450.5")
-    q = post_sequence(bo, raised)
-    expect outline(q) == retracting_to("450.500")
-    expect shows_height(bo, "/selections", raised, "450.500")
-    expect shows_height(bo, "/sequences", q, "450.500")
-    sheet_of_q = get_sheet(bo, q)
-    expect sheet_of_q.body.lines()[0] == sheet_header
-    expect sheet_of_q.body.lines()[2] == "2,retract,flip,450.500,,,,,,,,,,,,,"
+test "a sequence shows its selection's retract height, and its steps and sheet retract to it" {
+  with_sheet_a(ann => {
+    selection = post_selection(ann, f12, "label", "450.5")
+    made = post_sequence(ann, selection)
+    expect shows_height(ann, "/selections", selection, "450.500")
+    expect shows_height(ann, "/sequences", made, "450.500")
+    expect outline(made) == retracting_to("450.500") and is_current(ann, made)
+
+    sheet = get_sheet(ann, made)
+    expect sheet.body.lines()[0] == sheet_header
+    expect sheet.body.lines()[2] == "2,retract,flip,450.500,,,,,,,,,,,,,"
+  })
+}
+
+test "a retract height adds no retract where the wrist doesn't flip" {
+  with_sheet_a(ann => {
+    level = make_sequence(ann, `fixture = "F12" and wrist = "no_flip"`, "label", "500")
+    expect outline(level) == "2 3" and shows_height(ann, "/sequences", level, "500.000")
+  })
+}
+
+test "setting a retract height changes no fixture, and nobody else's sequence" {
+  with_sheet_a_left_alone(ann => {
+    (bo, plain) = (add_programmer("bo"), make_sequence(ann, f12, "label"))
+    expect outline(make_sequence(bo, f12, "label", "450.5")) == retracting_to("450.500")
     expect bo.get("/fixtures/F12").json_at("safe_height_mm") == "300.000"
-    expect is_current(ann, p) and is_current(bo, q)
+    expect is_current(ann, plain)
+  })
+}
 
-    // Editing the selection.
-    _ = bo.put(selection_path(raised), selection_body(f12, "label", height: "600"))
-    r = post_sequence(bo, raised)
-    expect outline(r) == retracting_to("600.000")
-    expect shows_height(bo, "/sequences", q, "450.500") and is_current(bo, q)
-    expect get_sheet(bo, q).bytes() == sheet_of_q.bytes()
-    cleared = bo.put(selection_path(raised), selection_body(f12, "label"))
-    expect shows_height(bo, "/selections", cleared, "null")
-    expect outline(post_sequence(bo, raised)) == retracting_to("300.000")
-    expect bo.delete(selection_path(raised)).status() == 204
-    expect is_current(bo, q) and is_current(bo, r)
+test "a sequence keeps its retract height when its selection's is changed, cleared or deleted" {
+  with_sheet_a(ann => {
+    selection = post_selection(ann, f12, "label", "450.5")
+    (path, first) = (selection_path(selection), post_sequence(ann, selection))
+    first_sheet = get_sheet(ann, first).bytes()
 
-    // The fixture's height changes.
+    _ = ann.put(path, selection_body(f12, "label", height: "600"))
+    second = post_sequence(ann, selection)
+    expect outline(second) == retracting_to("600.000")
+    expect shows_height(ann, "/sequences", first, "450.500") and is_current(ann, first)
+    expect get_sheet(ann, first).bytes() == first_sheet
+
+    cleared = ann.put(path, selection_body(f12, "label"))
+    expect shows_height(ann, "/selections", cleared, "null")
+    expect outline(post_sequence(ann, selection)) == retracting_to("300.000")
+
+    expect ann.delete(path).status() == 204
+    expect is_current(ann, first) and is_current(ann, second)
+  })
+}
+
+test "raising a fixture outdates only the sequences whose retracts would then be higher" {
+  with_sheet_a(ann => {
+    bo = add_programmer("bo")
+    plain = make_sequence(ann, f12, "label")
+    raised = ["450.5", "600"].map(height => make_sequence(bo, f12, "label", height))
+
     _ = put_fixture(ann, "F12", 350)
-    expect get_changes(ann, p).body == changes_json(false)
-    expect get_sheet(ann, p).status() == 409 and get_sheet(ann, p).text_at("code") == "out_of_date"
-    expect is_current(bo, q) and is_current(bo, r)
+    expect get_changes(ann, plain).body == changes_json(false)
+    refused = get_sheet(ann, plain)
+    expect refused.status() == 409 and refused.text_at("code") == "out_of_date"
+    for made in raised { expect is_current(bo, made) }
+  })
+}
 
-    // A seam changes.
-    _ = load(ann, "F12", sheet_a.replace(",120,", ",150,"))
-    expect get_changes(bo, q).body == changes_json(false, changed: [id_of(bo, "W20")])
-    expect get_sheet(bo, q).status() == 409
-    expect get_sheet(bo, q, "?as_made=true").bytes() == sheet_of_q.bytes()
+test "a sequence with its own retract height is still outdated when a seam changes" {
+  with_sheet_a(ann => {
+    made = make_sequence(ann, f12, "label", "450.5")
+    sheet = get_sheet(ann, made).bytes()
 
-    // No flip.
-    level = make_sequence(bo, `fixture = "F12" and wrist = "no_flip"`, "label", "500")
-    expect outline(level) == "2 3" and shows_height(bo, "/sequences", level, "500.000")
-
-    // Bad values.
-    for height in ["450.0004", "1000000.001", "true"] {
-      expect post_selection(bo, f12, "label", height).status() == 400
-    }
-
-    expect post_selection(bo, "retract_height_mm > 0").status() == 400
-    expect post_selection(bo, f12, "label", "null").status() == 201
+    _ = load(add_programmer("bo"), "F12", sheet_a.replace(",120,", ",150,"))
+    expect get_changes(ann, made).body == changes_json(false, changed: [id_of(ann, "W20")])
+    expect get_sheet(ann, made).status() == 409
+    expect get_sheet(ann, made, "?as_made=true").bytes() == sheet
   })
 }
 
