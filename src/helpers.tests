@@ -189,6 +189,10 @@ pub fn expect_400(refusal: Reply, naming: Str) {
   expect refusal.status() == 400 and refusal.text_at("error").contains(naming)
 }
 
+pub fn expect_field(refusal: Reply, field: Str) {
+  expect refusal.status() == 400 and refusal.text_at("field") == field
+}
+
 // ## Asking what the server has now
 
 pub fn id_of(client: TestClient, label: Str) -> Int {

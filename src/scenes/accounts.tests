@@ -35,6 +35,13 @@ test "an account that's added as an admin can add others" {
   })
 }
 
+test "a request for a token ignores its body" {
+  with_programmer(ann => {
+    expect admin().post("/accounts/2/token", `{"dry_run": true}`).status() == 201
+    expect ann.get("/seams").status() == 401
+  })
+}
+
 // ## Requests that are on their way when a token is ended
 
 test "an admin whose token is ended can't get another by a request that was on its way" {

@@ -6,8 +6,8 @@ import tasks
 import server/scenarios { Reply, TestClient, anonymous, wait }
 import ../helpers {
   Draft, add_programmer, admin, cad_header, get_changes, get_sheet, id_of, is_current, library_text,
-  listed_ids, load, make_sequence, post_seam, post_selection, post_sequence, problems_in,
-  put_fixture, query_a, query_b, search, sheet_a, sheet_b,
+  listed_ids, load, make_sequence, outline, post_seam, post_selection, post_sequence, problems_in,
+  put_fixture, query_a, query_b, retracting_to, search, sheet_a, sheet_b,
 }
 import ../model
 import ./against_model { compare_with_model, fill_library }
@@ -18,9 +18,15 @@ import ./setup {
 
 with scenarios, Keys, keys.KeyChecks = server_keys()
 
-// ## What a load does
+// Adds a last column to sheet_a. Its rows are W20, W10 and W30.
+fn sheet_a_with(name: Str, cells: [Str]) -> Text {
+  lines = sheet_a.lines()
+  "{lines[0]},{name}\n" + List.filled_by(3, row => "{lines[row + 1]},{cells[row]}\n").join("")
+}
 
 const no_difference: Str = `{"added":[],"changed":[],"removed":[],"unchanged":3}`
+
+// ## What a load does
 
 test "a first load needs a safe height, and then creates the fixture" {
   with_server(() => {
@@ -65,6 +71,28 @@ test "a dry run gives the revision's report, and changes nothing" {
     unrevised = library_text(bo)
     expect load(bo, "{query_b}&dry_run=true", sheet_b).body == report_of_b
     expect library_text(bo) == unrevised
+  })
+}
+
+test "a dry run shows what a file that was cut short would change and remove" {
+  with_sheet_a_left_alone(ann => {
+    cut_short = sheet_a.lines()[..3].join("\n").trim_suffix("5")
+    expect load(ann, "F12&dry_run=true", cut_short).body
+      == `{"added":[],"changed":["W10"],"removed":["W30"],"unchanged":1}`
+  })
+}
+
+test "a dry run shows the row that ditto marks would swallow" {
+  with_sheet_a_left_alone(ann => {
+    expect load(ann, "F12&dry_run=true", sheet_a_with("note", ["fillet", `"`, `"`])).body
+      == `{"added":[],"changed":[],"removed":["W30"],"unchanged":2}`
+  })
+}
+
+test "a CAD sheet's retract_height_mm column is ignored" {
+  with_sheet_a_left_alone(ann => {
+    expect load(ann, "F12", sheet_a_with("retract_height_mm", ["600"; 3])).body == no_difference
+    expect outline(make_sequence(ann, `fixture = "F12"`, "label")) == retracting_to("300.000")
   })
 }
 
@@ -147,6 +175,11 @@ test "a bad sheet's problems are all reported, by line and then from left to rig
   with_sheet_b(ann => expect_problems(ann, "F12", bad, "3:wrist 3:work_angle_deg 5:label"))
 }
 
+test "a row of bare commas has a problem in each column" {
+  problems = cad_header.split(',').map(column => "5:{column}").join(" ")
+  with_sheet_a(ann => expect_problems(ann, "F12", "{sheet_a}{",".repeat(10)}\n", problems))
+}
+
 test "a sheet with no rows is refused" {
   with_sheet_b(ann => expect_problems(ann, "F12", cad_header, "1:"))
 }
@@ -203,12 +236,6 @@ test "without a safe height, a load's rows are checked against the one that the 
     expect load(ann, "F12", just_below_500).json_at("added") == `["W1"]`
     expect problems_in(load(ann, "F12", just_below_500.replace("499.999", "500"))) == "2:end_z_mm"
   })
-}
-
-// Adds a last column to sheet_a. Its rows are W20, W10 and W30.
-fn sheet_a_with(name: Str, cells: [Str]) -> Text {
-  lines = sheet_a.lines()
-  "{lines[0]},{name}\n" + List.filled_by(3, row => "{lines[row + 1]},{cells[row]}\n").join("")
 }
 
 test "a sheet's safe heights have to be the one that the load leaves" {

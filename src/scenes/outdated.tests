@@ -6,7 +6,7 @@ import server/scenarios
 import ../helpers {
   Draft, add_programmer, admin, changes_json, get_changes, get_sheet, id_of, is_current, listed_ids,
   load, make_sequence, outline, post_seam, post_selection, post_sequence, put_fixture, query_b,
-  search, selection_body, selection_path, sequence_path, sheet_b,
+  search, selection_body, selection_path, sequence_path, sheet_a, sheet_b,
 }
 import ../model
 import ../values { Wrist }
@@ -100,6 +100,24 @@ test "a revision outdates a sequence, and a new one from its selection welds the
     expect refused.status() == 409 and refused.text_at("code") == "out_of_date"
     expect get_sheet(ann, made, "?as_made=true").bytes() == sheet
     expect outline(post_sequence(ann, selection)) == "{w10} flip@120.000 {w20} {w40}"
+  })
+}
+
+test "a seam that's removed and loaded again has a new id, so its sequence stays outdated" {
+  with_sheet_a(ann => {
+    selection = post_selection(ann, `fixture = "F12"`, "label")
+    (made, old_id) = (post_sequence(ann, selection), id_of(ann, "W30"))
+    expect ann.delete(selection_path(selection)).status() == 204
+
+    without_w30 = sheet_a.lines()[..3].join("\n")
+    expect load(ann, "F12&dry_run=false", without_w30).json_at("removed") == `["W30"]`
+    expect load(ann, "F12", sheet_a).json_at("added") == `["W30"]`
+    new_id = id_of(ann, "W30")
+    expect new_id > old_id
+
+    expect get_changes(ann, made).body == changes_json(false, added: [new_id], removed: [old_id])
+    refused = get_sheet(ann, made)
+    expect refused.status() == 409 and refused.text_at("code") == "out_of_date"
   })
 }
 

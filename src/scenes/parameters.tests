@@ -2,7 +2,9 @@
 import keys
 import server/scenarios { anonymous }
 import server/test_db
-import ../helpers { admin, expect_400, id_of, listed_ids, load, put_fixture, query_a, sheet_a }
+import ../helpers {
+  admin, expect_400, expect_field, id_of, listed_ids, load, put_fixture, query_a, sheet_a,
+}
 import ./every_route { every_request }
 import ./setup { server_keys, tamper, with_server, with_sheet_a_left_alone }
 
@@ -40,9 +42,10 @@ test "a write with a parameter that its route doesn't take is refused, and chang
   })
 }
 
+const only_w20: Text = sheet_a.lines()[..2].join("\n")
+
 test "a load with a misspelt parameter is refused" {
   with_sheet_a_left_alone(ann => {
-    only_w20 = sheet_a.lines()[..2].join("\n")
     for name in ["dryrun", "dry-run", "DRY_RUN"] {
       expect_400(load(ann, "F12&{name}=true", only_w20), naming: name)
     }
@@ -57,10 +60,29 @@ test "a load with a misspelt parameter is refused" {
   })
 }
 
-test "only a load has a dry run, and a GET ignores a parameter that it doesn't take" {
+test "a load with a parameter that's sent twice is refused" {
+  with_sheet_a_left_alone(ann => {
+    expect_field(load(ann, "F12&dry_run=true&dry_run=false", only_w20), "dry_run")
+    expect_field(load(ann, "F12&fixture=F13", only_w20), "fixture")
+  })
+}
+
+test "only a load has a dry run" {
   with_sheet_a_left_alone(ann => {
     expect_400(ann.delete("/seams/{id_of(ann, "W10")}?dry_run=true"), naming: "dry_run")
     expect_400(ann.put("/fixtures/F12?dry_run=true", `{"safe_height_mm":400}`), naming: "dry_run")
-    expect listed_ids(ann.get("/seams?x=1")) == [1, 2, 3]
   })
+}
+
+test "the first unknown parameter is refused after a 403, and before the row or the body" {
+  with_sheet_a_left_alone(ann => {
+    expect ann.post("/accounts?x=1", "").status() == 403
+    expect_field(ann.delete("/seams/999?b=1&a=2"), "b")
+    expect ann.delete("/seams/999").status() == 404
+    expect_field(ann.post("/seams?x=1", `{`), "x")
+  })
+}
+
+test "a GET ignores a parameter that it doesn't take" {
+  with_sheet_a_left_alone(ann => { expect listed_ids(ann.get("/seams?x=1")) == [1, 2, 3] })
 }

@@ -1,8 +1,8 @@
 // Saving selections. filters.tests has what they pick.
 import keys
 import server/scenarios
-import ../helpers { post_selection, selection_body, selection_path }
-import ./setup { server_keys, with_programmer }
+import ../helpers { expect_field, post_selection, selection_body, selection_path }
+import ./setup { server_keys, with_programmer, with_sheet_a_left_alone }
 
 with scenarios, Keys, keys.KeyChecks = server_keys()
 
@@ -42,5 +42,19 @@ test "an invalid selection isn't saved" {
 
     expect post_selection(ann, "true" + " ".repeat(65_536)).status() == 413
     expect ann.get("/selections").json_at("items") == "[{saved.body}]"
+  })
+}
+
+test "a sort of null is refused" {
+  with_programmer(ann => {
+    expect_field(ann.post("/selections", `{"name":"All","filter":"true","sort":null}`), "sort")
+  })
+}
+
+test "a DELETE ignores its body, even one that asks for a dry run" {
+  with_sheet_a_left_alone(ann => {
+    path = selection_path(post_selection(ann, `fixture = "F12"`, "label"))
+    expect ann.call("DELETE", path, `{"dry_run": true}`).status() == 204
+    expect ann.get(path).status() == 404
   })
 }
