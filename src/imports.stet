@@ -1,21 +1,29 @@
 // The route that loads a fixture's revision from its CAD sheet.
 import error
+import format
 import json { Json }
 import server/db { Db, Tx }
 import server/http
 import server/row_ids
 import server/verbs { Verbs }
 import ./access { Credential, Programmer }
+import ./admission { SpecialWrite }
 import ./cad_sheet { Problem }
 import ./fixtures
 import ./revision { Report, Revision, Stored }
 import ./values { Coordinate, Name }
 
-const max_sheet_bytes = 4 << 20
+const route = "POST /imports"
+
+pub const special_write = SpecialWrite {
+  route,
+  parameters: format.names_of<Wanted, http.InQuery>().map(name => copy name),
+  max_body: 4 << 20,
+}
 
 pub fn add_routes(edit router: http.Router<Credential>) {
-  router.with(http.Options { max_body: max_sheet_bytes, cpu: 2s }, group => {
-    group.change("POST /imports", load)
+  router.with(http.Options { max_body: special_write.max_body, cpu: 2s }, group => {
+    group.change(route, load)
   })
 }
 
@@ -28,7 +36,7 @@ fn has_dots_as_a_part(name: Str) -> Bool {
 
 type FixtureName = Name where not has_dots_as_a_part(it), "can't have . or .. as a whole part of it"
 
-pub data Wanted { fixture: FixtureName, safe_height_mm: Coordinate? = none, dry_run: Bool = false }
+data Wanted { fixture: FixtureName, safe_height_mm: Coordinate? = none, dry_run: Bool = false }
 Wanted is http.Query { null_is_none = false }
 
 data Refusal is Json { error: Literal, code: Literal, problems: List<Problem> }

@@ -13,6 +13,7 @@ import server/owned
 import server/tables
 import ./access { Credential, Role }
 import ./accounts
+import ./admission { Admission }
 import ./database
 import ./fixtures
 import ./imports
@@ -22,7 +23,6 @@ import ./search
 import ./selections
 import ./sequences
 import ./sheet
-import ./turns
 
 // Whichever route saves a sequence, its steps are the planner's, for its selection's retract height
 // and the seams that the selection picked in that same transaction.
@@ -78,6 +78,9 @@ fn add_routes(edit router: http.Router<Credential>) {
   router.health("/healthz", () => true)
 }
 
+// The writes that take query parameters or a larger body.
+const special_writes: List<admission.SpecialWrite> = [imports.special_write]
+
 // HOSTS lists the names that the server answers to, and DATABASE_URL names the database.
 fn main() {
   system.private_file_modes()  // so that this machine's other users can't read what it saves
@@ -110,7 +113,7 @@ fn main() {
         request => access.sign_in(request, admin_token),
         http.json_errors,
         add_routes,
-        order: turns.TakeTurns { max_body: http_config.max_body },
+        order: Admission { max_body: http_config.max_body, special_writes },
       )
     }
   })
