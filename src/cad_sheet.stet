@@ -1,6 +1,5 @@
 // Reads a fixture's seams from the CSV that CAD writes. It uses no database.
 import csv
-import error { Sentence }
 import json { Json }
 import sql { Row }
 import system { no_limit }
@@ -33,9 +32,7 @@ pub data Problem is Json { line: Int, column: Text, error: Text }
 // The first problems, by line and then from left to right.
 pub data BadSheet { problems: List<Problem> }
 
-fn problem(line: Int, column: Str, why: Sentence) -> Problem {
-  Problem { line, column, error: "{why}" }
-}
+fn problem(line: Int, column: Str, why: Str) -> Problem { Problem { line, column, error: why } }
 
 // ## The header
 
@@ -89,16 +86,12 @@ fn read_header(line: Int, names: [Text]) -> Header {
 
 // ## Cells
 
-data BadCell { why: Sentence }
+data BadCell { why: Text }
 
-fn name_in(cell: Str) -> Name {
-  Name.of(cell) else fail BadCell {
-    why: "must be 1 to 100 printable characters, begin with a letter or a digit, and not end with a space",
-  }
-}
+fn name_in(cell: Str) -> Name { Name.of(cell) else fail BadCell { why: values.name_rule } }
 
 fn wrist_in(cell: Str) -> Wrist {
-  Wrist.from_name(cell) else fail BadCell { why: "must be flip or no_flip" }
+  Wrist.from_name(cell) else fail BadCell { why: values.wrist_rule }
 }
 
 fn number_in<D: Decimal>(cell: Str) -> D {
@@ -106,12 +99,11 @@ fn number_in<D: Decimal>(cell: Str) -> D {
 }
 
 fn angle_in(cell: Str) -> Angle {
-  Angle.of(number_in<Degrees>(cell)) else fail BadCell { why: "must be from -360 to 360" }
+  Angle.of(number_in<Degrees>(cell)) else fail BadCell { why: values.angle_rule }
 }
 
 fn coordinate_in(cell: Str) -> Coordinate {
-  Coordinate.of(number_in<Millimeters>(cell))
-    else fail BadCell { why: "must be from -1000000 to 1000000" }
+  Coordinate.of(number_in<Millimeters>(cell)) else fail BadCell { why: values.coordinate_rule }
 }
 
 fn height_in(cell: Str, safe_height_mm: Coordinate) -> Coordinate {
@@ -161,7 +153,7 @@ fn Reader.read_cell(edit self, edit entry: Entry, column: Column, cell: Str) {
 
 fn Reader.read_row(edit self, header: Header, line: Int, cells: [Text]) {
   if cells.size != header.width {
-    why: Sentence = "has {cells.size} cells, and the header has {header.width}"
+    why = "has {cells.size} cells, and the header has {header.width}"
     return @problems.push(problem(line, "", why))
   }
 
@@ -199,12 +191,12 @@ fn each_row(bytes: [u8], f: fn(Int, [Text]) -> Bool fails BadSheet) -> Problem? 
     match rows.add_line(line.strip_suffix("\r") else line) {
       :row => if not f(rows.line, rows.row) { return none }
       :need_input => {}
-      :invalid(kind) => return problem(rows.line, "", kind.message())
+      :invalid(kind) => return problem(rows.line, "", "{kind.message()}")
     }
   }
 
   :invalid(kind) = rows.end() else return none
-  problem(rows.line, "", kind.message())
+  problem(rows.line, "", "{kind.message()}")
 }
 
 // Returns an entry for each row, in order, or fails with BadSheet.

@@ -50,6 +50,22 @@ test "each bad cell is reported once, from left to right" {
   ) == "2:work_angle_deg 2:fixture 2:wrist 3:fixture"
 }
 
+test "a bad value's problem gives the rule for its kind" {
+  bad = "{cad_header}\nW1,=1,up,1e7,2,3,4,5,6,361,8"
+  _ = read(bad, "F12", 100) catch e {
+    expect e.problems.map(problem => problem.error) == [
+      "must be 1 to 100 printable characters, begin with a letter or a digit, and not end with a space",
+      "must be flip or no_flip",
+      "must be from -1000000 to 1000000",
+      "must be from -360 to 360",
+    ]
+
+    return
+  }
+
+  panic("it was read")
+}
+
 test "limits apply to the rounded numbers" {
   (far, high, turn) = ("1000000.0004", "99.9994", "360.0004")
   within = "W1,mig,flip,{far},-{far},{high},-{far},{far},{high},{turn},-{turn}"

@@ -11,7 +11,7 @@ import ./admission { SpecialWrite }
 import ./cad_sheet { Problem }
 import ./fixtures
 import ./revision { Report, Revision, Stored }
-import ./values { Coordinate, Name }
+import ./values { Coordinate, FixtureName }
 
 const route = "POST /imports"
 
@@ -26,15 +26,6 @@ pub fn add_routes(edit router: http.Router<Credential>) {
     group.change(route, load)
   })
 }
-
-const separators = ascii_set(`/\;`)
-
-// The server refuses these in a path, so no other route could show or delete such a fixture.
-fn has_dots_as_a_part(name: Str) -> Bool {
-  name.split_in(separators).any(part => part is "." | "..")
-}
-
-type FixtureName = Name where not has_dots_as_a_part(it), "can't have . or .. as a whole part of it"
 
 data Wanted { fixture: FixtureName, safe_height_mm: Coordinate? = none, dry_run: Bool = false }
 Wanted is http.Query { null_is_none = false }
