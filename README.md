@@ -189,7 +189,7 @@ seams that a filter matches is only tested, and so is storing data and finding i
   exactly the seams that its query returned. Only the code that saves or deletes a sequence can
   write one, and steps read back from their JSON unchanged (src/main.stet, src/sequences.stet).
 - A sheet is valid CSV, with the header and one row for each step, in order. Each name and number is
-  exactly the step's, under its own column (src/sheet.stet).
+  exactly the step's, under its own column (src/sequence_sheet.stet).
 - Without `as_made`, a sheet is only sent if running the sequence's own filter, sort and retract
   height again in that request gave the same steps (src/sequences.stet, src/main.stet). That a
   current sheet is never refused is only tested.

@@ -17,7 +17,7 @@ const route = "POST /imports"
 
 pub const special_write = SpecialWrite {
   route,
-  parameters: format.names_of<Wanted, http.InQuery>().map(name => copy name),
+  parameters: format.names_of<LoadParameters, http.InQuery>().map(name => copy name),
   max_body: 4 << 20,
 }
 
@@ -27,8 +27,13 @@ pub fn add_routes(edit router: http.Router<Credential>) {
   })
 }
 
-data Wanted { fixture: FixtureName, safe_height_mm: Coordinate? = none, dry_run: Bool = false }
-Wanted is http.Query { null_is_none = false }
+data LoadParameters {
+  fixture: FixtureName,
+  safe_height_mm: Coordinate? = none,
+  dry_run: Bool = false,
+}
+
+LoadParameters is http.Query { null_is_none = false }
 
 data Refusal is Json { error: Literal, code: Literal, problems: List<Problem> }
 
@@ -47,24 +52,24 @@ Outcome is http.Reply {
 }
 
 // This is one transaction, so everyone sees the fixture as it was or as it became.
-fn load(caller: Programmer, edit tx: Tx, wanted: Wanted, sheet: http.Body) -> Outcome {
-  // A dry run or a bad sheet writes nothing.
-  claim before Db.write() { not wanted.dry_run and cad_sheet.read returned _ }
+fn load(caller: Programmer, edit tx: Tx, asked: LoadParameters, cad_file: http.Body) -> Outcome {
+  // A dry run or a bad CAD sheet writes nothing.
+  claim before Db.write() { not asked.dry_run and cad_sheet.read returned _ }
 
-  // The fixture is saved with the name and the height that its sheet was checked against.
+  // The fixture is saved with the name and the height that its CAD sheet was checked against.
   claim before fixtures.save(_, _, name, height) {
     any cad_sheet.read(_, checked_name, checked_height) returned _ {
       checked_name == name and checked_height == height
     }
   }
 
-  safe_height_mm = wanted.safe_height_mm else error.found(
+  safe_height_mm = asked.safe_height_mm else error.found(
     tx.one<Coordinate>(
-      "select safe_height_mm from {access.fixtures(caller)} where name = {wanted.fixture}"
+      "select safe_height_mm from {access.fixtures(caller)} where name = {asked.fixture}"
     )
   )
 
-  entries = cad_sheet.read(sheet.bytes, wanted.fixture, safe_height_mm) catch e {
+  entries = cad_sheet.read(cad_file.bytes, asked.fixture, safe_height_mm) catch e {
     return :refused(Refusal {
       error: "the sheet has problems",
       code: "bad_sheet",
@@ -72,14 +77,14 @@ fn load(caller: Programmer, edit tx: Tx, wanted: Wanted, sheet: http.Body) -> Ou
     })
   }
 
-  stored = tx.all<Stored>("select * from {access.seams(caller)} where fixture = {wanted.fixture}")
+  stored = tx.all<Stored>("select * from {access.seams(caller)} where fixture = {asked.fixture}")
   planned = revision.between(stored, entries)
-  if wanted.dry_run {
+  if asked.dry_run {
     tx.rollback()  // so that not even its idempotency key is saved
   } else {
     // It's saved even if its height stays. Each write to a seam reads its fixture, so one that
     // overlaps this load conflicts with it, and one of the two runs again.
-    _ = fixtures.save(caller, edit tx, wanted.fixture, safe_height_mm)
+    _ = fixtures.save(caller, edit tx, asked.fixture, safe_height_mm)
     apply(caller, edit tx, planned)
   }
 

@@ -22,7 +22,7 @@ import ./seams
 import ./search
 import ./selections
 import ./sequences
-import ./sheet
+import ./sequence_sheet
 
 // Whichever route saves a sequence, its steps are the planner's, for its selection's retract height
 // and the seams that the selection picked in that same transaction.
@@ -44,11 +44,11 @@ claim never uses tables.OfMember.writable except [
   access.own_sequences_to_write,
 ]
 
-// No other route makes a sheet, so none skips the check that its sequence is current.
-claim never uses sheet.of except [sequences.download_sheet]
+// No other route makes a sequence's sheet, so none skips the check that the sequence is current.
+claim never uses sequence_sheet.of except [sequences.download_sheet]
 
 // Only a sequence's filter, which was saved earlier, runs without the check of its wrists.
-claim never uses search.query except [search.new_query, sequences.select_seams]
+claim never uses search.query except [search.query_checking_wrists, sequences.select_seams]
 
 // Every route that reaches selections or sequences asks for the rows of its own caller.
 claim before tables.OfMember.writable(member, _) inside http.run_route {

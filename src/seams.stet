@@ -19,11 +19,16 @@ pub fn add_routes(edit router: http.Router<Credential>) {
   router.change("DELETE /seams/:id", delete_seam)
 }
 
-data Wanted is http.Query { filter: Text? = none, sort: Text = "" }
+data SearchParameters is http.Query { filter: Text? = none, sort: Text = "" }
 
 // This also lets a programmer try a selection before saving it.
-fn list_seams(caller: Programmer, wanted: Wanted, paging: owned.Wanted<100>) -> Page<Seam> {
-  search.new_query(caller, wanted.filter else "true", wanted.sort).page<Seam>(paging.page())
+fn list_seams(
+  caller: Programmer,
+  asked: SearchParameters,
+  paging: owned.Wanted<100>,
+) -> Page<Seam> {
+  query = search.query_checking_wrists(caller, asked.filter else "true", asked.sort)
+  query.page<Seam>(paging.page())
 }
 
 fn show_seam(caller: Programmer, id: Int) -> Seam {

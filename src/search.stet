@@ -20,7 +20,7 @@ pub fn query(caller: Programmer, filter: Str, sort: Str) -> db_query.Query {
 
 // Like `query`, for a filter that a programmer has just sent. It also refuses a mistyped wrist,
 // which a saved filter may have and still has to run with.
-pub fn new_query(caller: Programmer, filter: Str, sort: Str) -> db_query.Query {
+pub fn query_checking_wrists(caller: Programmer, filter: Str, sort: Str) -> db_query.Query {
   built = query(caller, filter, sort)
   if mistypes_a_wrist(filters.parse(filter)) {
     fail error.with_field(error.bad_request("a wrist must be flip or no_flip"), "filter")

@@ -55,7 +55,7 @@ data SelectionInput is Json {
 
 // Refuses a bad filter or sort order, while its author is there to mend it.
 fn SelectionInput.validate(self, caller: Programmer) {
-  _ = search.new_query(caller, @filter, @sort)
+  _ = search.query_checking_wrists(caller, @filter, @sort)
 }
 
 fn add_selection(caller: Programmer, edit tx: Tx, new: SelectionInput) -> Created<Selection> {

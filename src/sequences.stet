@@ -17,7 +17,7 @@ import ./order
 import ./planner { Selected, Step }
 import ./search
 import ./selections { Selection }
-import ./sheet
+import ./sequence_sheet
 import ./values { Coordinate }
 
 // A sequence is held in memory whole, so it needs a limit. Real ones have far fewer seams.
@@ -81,22 +81,22 @@ fn show_changes(caller: Programmer, edit tx: Tx, id: Int) -> Changes {
   changes.between(sequence.steps.value.value, planner.plan(selected, sequence.retract_height_mm))
 }
 
-data SheetOptions is http.Query { as_made: Bool = false }
+data DownloadParameters is http.Query { as_made: Bool = false }
 
 // This is one snapshot, so the sequence is compared with the library as it was at one moment.
 fn download_sheet(
   caller: Programmer,
   edit tx: Tx,
   id: Int,
-  options: SheetOptions,
+  asked: DownloadParameters,
 ) -> http.Response {
   // A sheet has the saved steps. Unless it's asked for as made, they're also the plan for the
   // sequence's own retract height, and the seams that its own filter and sort have just picked.
-  claim before sheet.of(steps) {
+  claim before sequence_sheet.of(steps) {
     any Tx.find<Sequence>(_, _, _) returned found {
       found is some(saved)
         and steps == saved.steps.value.value
-        and (options.as_made or any select_seams(_, _, filter, sort) returned selected {
+        and (asked.as_made or any select_seams(_, _, filter, sort) returned selected {
           filter == saved.filter
             and sort == saved.sort
             and any planner.plan(given, height) returned planned {
@@ -107,14 +107,14 @@ fn download_sheet(
   }
 
   sequence = error.found(tx.find<Sequence>(access.own_sequences(caller), id))
-  if not options.as_made and not is_current(caller, edit tx, sequence) {
+  if not asked.as_made and not is_current(caller, edit tx, sequence) {
     fail error.conflict(
       "the library has changed, so make a new sequence, or ask for this one with as_made=true",
       code: "out_of_date",
     )
   }
 
-  sheets.download("sequence-{id}.csv", sheet.of(sequence.steps.value.value))
+  sheets.download("sequence-{id}.csv", sequence_sheet.of(sequence.steps.value.value))
 }
 
 fn is_current(caller: Programmer, edit tx: Tx, sequence: Sequence) -> Bool {

@@ -1,4 +1,5 @@
-// A sequence as CSV, with a row for each step. A cell that a step has no use for is empty.
+// The sheet that a programmer downloads: a sequence as CSV, with a row for each step. A cell that a
+// step has no use for is empty.
 import csv
 import system { no_limit }
 import ./planner { Step }
