@@ -55,7 +55,6 @@ type Column =
 // These are only compared with the load's own, so a sheet needn't have them.
 const optional_columns: List<Column> = [:fixture, :safe_height_mm]
 
-// The positions are from left to right.
 data Header { line: Int, width: Size, positions: Map<Column, Size> }
 
 fn usual_name(written: Str) -> Text { unicode.trim(written).lower_ascii() }
@@ -106,127 +105,156 @@ fn coordinate_in(cell: Str) -> Coordinate {
   Coordinate.of(number_in<Millimeters>(cell)) else fail BadCell { why: values.coordinate_rule }
 }
 
-fn height_in(cell: Str, safe_height_mm: Coordinate) -> Coordinate {
-  height = coordinate_in(cell)
-  if height >= safe_height_mm {
+fn z_in(cell: Str, safe_height_mm: Coordinate) -> Coordinate {
+  z = coordinate_in(cell)
+  if z >= safe_height_mm {
     fail BadCell { why: "must be below the fixture's safe height" }
   }
 
-  height
+  z
 }
 
-// ## Rows
+fn check_fixture(cell: Str, fixture: Name) {
+  if cell != fixture {
+    fail BadCell { why: "isn't the fixture that's being loaded" }
+  }
+}
+
+fn check_safe_height(cell: Str, safe_height_mm: Coordinate) {
+  if not cell.is_empty() and number_in<Millimeters>(cell) != safe_height_mm {
+    fail BadCell { why: "isn't the fixture's safe height, which a sheet can't set" }
+  }
+}
+
+// Adds it to the labels that have been seen.
+fn new_label_in(cell: Str, edit labels: Set<Text>) -> Label {
+  label = name_in(cell)
+  if labels.has(cell) { fail BadCell { why: "is on an earlier row too" } }
+  labels.add(cell)
+  label
+}
+
+// ## A row
+
+// A row with as many cells as the header. It keeps each bad cell's position with its problem.
+type Cells { header: read Header, line: Int, texts: [Text], bad: List<(Size, Problem)> = [] }
+
+// Returns none if the cell is bad, or if the sheet doesn't have this column.
+fn Cells.read<T>(edit self, column: Column, value_in: fn(Str) -> T fails BadCell) -> T? {
+  at = try @header.positions.get(column)
+  some(value_in(@texts[at])) catch e {
+    @bad.push((at, problem(@line, column.name, e.why)))
+    none
+  }
+}
+
+// Returns none if any cell is bad. It reads them all first, so that each bad one is reported.
+fn Cells.read_entry(
+  edit self,
+  fixture: Name,
+  safe_height_mm: Coordinate,
+  edit labels: Set<Text>,
+) -> Entry? {
+  _ = @read(:fixture, cell => check_fixture(cell, fixture))
+  _ = @read(:safe_height_mm, cell => check_safe_height(cell, safe_height_mm))
+  label = @read(:label, cell => new_label_in(cell, edit labels))
+  process = @read(:process, name_in)
+  wrist = @read(:wrist, wrist_in)
+  start_x = @read(:start_x_mm, coordinate_in)
+  start_y = @read(:start_y_mm, coordinate_in)
+  start_z = @read(:start_z_mm, cell => z_in(cell, safe_height_mm))
+  end_x = @read(:end_x_mm, coordinate_in)
+  end_y = @read(:end_y_mm, coordinate_in)
+  end_z = @read(:end_z_mm, cell => z_in(cell, safe_height_mm))
+  travel_angle = @read(:travel_angle_deg, angle_in)
+  work_angle = @read(:work_angle_deg, angle_in)
+  if not @bad.is_empty() { return none }
+
+  Entry {
+    fixture,
+    label: try label,
+    process: try process,
+    wrist: try wrist,
+    start_x_mm: try start_x,
+    start_y_mm: try start_y,
+    start_z_mm: try start_z,
+    end_x_mm: try end_x,
+    end_y_mm: try end_y,
+    end_z_mm: try end_z,
+    travel_angle_deg: try travel_angle,
+    work_angle_deg: try work_angle,
+  }
+}
+
+fn Cells.problems_from_the_left(self) -> List<Problem> {
+  // The header has every column that an entry needs, so no row is dropped without a problem.
+  require not @bad.is_empty()
+
+  @bad.sorted_by(((at, _)) => at).map(((_, found)) => found)
+}
+
+// ## The sheet
 
 type Reader {
   fixture: Name,
   safe_height_mm: Coordinate,
+  header: Header? = none,
+  row_count: Int = 0,  // below the header, whether good or bad
   labels: Set<Text> = Set(),
   entries: List<Entry> = [],
   problems: List<Problem> = [],
 }
 
-fn Reader.read_cell(edit self, edit entry: Entry, column: Column, cell: Str) {
-  match column {
-    :fixture => if cell != @fixture {
-      fail BadCell { why: "isn't the fixture that's being loaded" }
-    }
-    :safe_height_mm => if not cell.is_empty() and number_in<Millimeters>(cell) != @safe_height_mm {
-      fail BadCell { why: "isn't the fixture's safe height, which a sheet can't set" }
-    }
-    :label => {
-      entry.label = name_in(cell)
-      if @labels.has(cell) { fail BadCell { why: "is on an earlier row too" } }
-      @labels.add(cell)
-    }
-    :process => entry.process = name_in(cell)
-    :wrist => entry.wrist = wrist_in(cell)
-    :start_x_mm => entry.start_x_mm = coordinate_in(cell)
-    :start_y_mm => entry.start_y_mm = coordinate_in(cell)
-    :start_z_mm => entry.start_z_mm = height_in(cell, @safe_height_mm)
-    :end_x_mm => entry.end_x_mm = coordinate_in(cell)
-    :end_y_mm => entry.end_y_mm = coordinate_in(cell)
-    :end_z_mm => entry.end_z_mm = height_in(cell, @safe_height_mm)
-    :travel_angle_deg => entry.travel_angle_deg = angle_in(cell)
-    :work_angle_deg => entry.work_angle_deg = angle_in(cell)
-  }
+fn Reader.refusal(self) -> BadSheet { BadSheet { problems: @problems.first_items(max_problems) } }
+
+// The refusal for a problem after which nothing more is checked.
+fn Reader.stop_at(edit self, line: Int, why: Str) -> BadSheet {
+  @problems.push(problem(line, "", why))
+  @refusal()
 }
 
-fn Reader.read_row(edit self, header: Header, line: Int, cells: [Text]) {
-  if cells.size != header.width {
-    why = "has {cells.size} cells, and the header has {header.width}"
-    return @problems.push(problem(line, "", why))
+// The first row is the header. Fails with BadSheet once there's no point in reading on.
+fn Reader.add_row(edit self, line: Int, texts: [Text]) {
+  header = @header else {
+    @header = read_header(line, texts)
+    return
   }
 
-  // The header has a column for each of these stand-ins, so only a bad sheet leaves any of them.
-  var entry = Entry {
-    fixture: @fixture,
-    label: "",
-    process: "unread",
-    wrist: :no_flip,
-    start_x_mm: 0,
-    start_y_mm: 0,
-    start_z_mm: 0,
-    end_x_mm: 0,
-    end_y_mm: 0,
-    end_z_mm: 0,
-    travel_angle_deg: 0,
-    work_angle_deg: 0,
+  @row_count += 1
+  if @row_count > max_rows {
+    fail @stop_at(line, "a sheet can have at most {max_rows} rows")
   }
 
-  for column, at in header.positions {
-    @read_cell(edit entry, column, cells[at]) catch e {
-      @problems.push(problem(line, column.name, e.why))
+  if texts.size == header.width {
+    var cells = Cells { header, line, texts }
+    match cells.read_entry(@fixture, @safe_height_mm, edit @labels) {
+      some(entry) => @entries.push(entry)
+      none => @problems.append(cells.problems_from_the_left())
     }
+  } else {
+    @problems.push(problem(line, "", "has {texts.size} cells, and the header has {header.width}"))
   }
 
-  @entries.push(entry)
-}
-
-// Calls `f` with each row's line and cells, until it returns false. If the CSV is broken before
-// then, this stops there and returns the problem.
-fn each_row(bytes: [u8], f: fn(Int, [Text]) -> Bool fails BadSheet) -> Problem? {
-  var rows = csv.line_reader(',')
-  rows.max_row_bytes = no_limit
-  for line in bytes.split('\n') {
-    match rows.add_line(line.strip_suffix("\r") else line) {
-      :row => if not f(rows.line, rows.row) { return none }
-      :need_input => {}
-      :invalid(kind) => return problem(rows.line, "", "{kind.message()}")
-    }
-  }
-
-  :invalid(kind) = rows.end() else return none
-  problem(rows.line, "", "{kind.message()}")
+  if @problems.size >= max_problems { fail @refusal() }
 }
 
 // Returns an entry for each row, in order, or fails with BadSheet.
 pub fn read(bytes: [u8], fixture: Name, safe_height_mm: Coordinate) -> List<Entry> {
-  var reader = Reader { fixture, safe_height_mm }, header: Header? = none, row_count = 0
-  broken = each_row(bytes, (line, cells) => {
-    columns = header else {
-      header = read_header(line, cells)
-      return true
+  var reader = Reader { fixture, safe_height_mm }, rows = csv.line_reader(',')
+  rows.max_row_bytes = no_limit
+  for line in bytes.split('\n') {
+    match rows.add_line(line.strip_suffix("\r") else line) {
+      :row => reader.add_row(rows.line, rows.row)
+      :need_input => {}
+      :invalid(kind) => fail reader.stop_at(rows.line, "{kind.message()}")
     }
-
-    row_count += 1
-    if row_count > max_rows {
-      reader.problems.push(problem(line, "", "a sheet can have at most {max_rows} rows"))
-      return false
-    }
-
-    reader.read_row(columns, line, cells)
-    reader.problems.size < max_problems
-  })
-
-  if broken is some(last) {
-    reader.problems.push(last)
-  } else if row_count == 0 {
-    reader.problems.push(problem(header?.line else 1, "", "the sheet has no rows"))
   }
 
-  if not reader.problems.is_empty() {
-    fail BadSheet { problems: reader.problems.first_items(max_problems) }
+  if rows.end() is :invalid(kind) { fail reader.stop_at(rows.line, "{kind.message()}") }
+  if reader.row_count == 0 {
+    fail reader.stop_at(reader.header?.line else 1, "the sheet has no rows")
   }
 
+  if not reader.problems.is_empty() { fail reader.refusal() }
   reader.entries
 }
