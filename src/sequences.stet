@@ -1,24 +1,21 @@
-// The routes for a programmer's sequences. A sequence has its own copy of its selection and its
-// seams, so it stays as it was made, whatever happens to the library.
+// The routes for a programmer's sequences.
 import error
 import json { Json }
-import sql { Row }
 import server/db { Page, Tx }
 import server/db_query
 import server/http { Created }
 import server/owned
 import server/row
-import server/row_ids { Id }
 import server/sheets
 import server/verbs { Verbs }
-import ./access { Credential, Programmer, Sequences }
+import ./access { Credential, Programmer }
 import ./changes { Changes }
 import ./order
 import ./planner { Selected, Step }
 import ./search
 import ./selections { Selection }
+import ./sequence { Sequence, Steps, Summary }
 import ./sequence_sheet
-import ./values { Coordinate }
 
 // A sequence is held in memory whole, so it needs a limit. Real ones have far fewer seams.
 const max_seams = 10_000
@@ -35,38 +32,6 @@ pub fn add_routes(edit router: http.Router<Credential>) {
   })
 }
 
-type Steps = distinct List<Step>
-Steps is Json { is_saved = true }
-
-// Steps read back from their JSON just as they were.
-claim every steps: Steps { json.try_decode<Steps>(json.encode(steps)) == steps }
-
-data Sequence is Row {
-  id: Id<Sequences>,
-  name: Text,
-  filter: Text,
-  sort: Text,
-  retract_height_mm: Coordinate?,
-  created_at: Moment,
-  steps: json.AsText<Steps>,
-}
-
-Sequence is Json { writes_null = true }
-
-// The steps are part of the sequence's own row, and outlast the seams that they were copied from.
-Sequence is row_ids.Searchable { skip steps }
-
-data Summary is Row {
-  id: Int,
-  name: Text,
-  filter: Text,
-  sort: Text,
-  retract_height_mm: Coordinate?,
-  created_at: Moment,
-}
-
-Summary is Json { writes_null = true }
-
 fn list_sequences(caller: Programmer, paging: owned.Wanted<100>) -> Page<Summary> {
   db.page<Summary>(access.own_sequences(caller), "created_at desc, id desc", paging.page())
 }
@@ -77,8 +42,9 @@ fn show_sequence(caller: Programmer, id: Int) -> Sequence {
 
 fn show_changes(caller: Programmer, edit tx: Tx, id: Int) -> Changes {
   sequence = error.found(tx.find<Sequence>(access.own_sequences(caller), id))
-  selected = select_seams(caller, edit tx, sequence.filter, sequence.sort)
-  changes.between(sequence.steps.value.value, planner.plan(selected, sequence.retract_height_mm))
+  summary = sequence.summary.value
+  selected = select_seams(caller, edit tx, summary.filter, summary.sort)
+  changes.between(sequence.saved_steps(), planner.plan(selected, summary.retract_height_mm))
 }
 
 data DownloadParameters is http.Query { as_made: Bool = false }
@@ -97,10 +63,12 @@ fn download_sheet(
       found is some(saved)
         and steps == saved.steps.value.value
         and (asked.as_made or any select_seams(_, _, filter, sort) returned selected {
-          filter == saved.filter
-            and sort == saved.sort
+          filter == saved.summary.value.filter
+            and sort == saved.summary.value.sort
             and any planner.plan(given, height) returned planned {
-              given == selected and height == saved.retract_height_mm and planned == steps
+              given == selected
+                and height == saved.summary.value.retract_height_mm
+                and planned == steps
             }
         })
     }
@@ -114,16 +82,17 @@ fn download_sheet(
     )
   }
 
-  sheets.download("sequence-{id}.csv", sequence_sheet.of(sequence.steps.value.value))
+  sheets.download("sequence-{id}.csv", sequence_sheet.of(sequence.saved_steps()))
 }
 
 fn is_current(caller: Programmer, edit tx: Tx, sequence: Sequence) -> Bool {
-  selected = select_seams(caller, edit tx, sequence.filter, sequence.sort) catch e {
+  summary = sequence.summary.value
+  selected = select_seams(caller, edit tx, summary.filter, summary.sort) catch e {
     if e.client_code() == "too_many_seams" { return false }
     fail e
   }
 
-  planner.plan(selected, sequence.retract_height_mm) == sequence.steps.value.value
+  planner.plan(selected, summary.retract_height_mm) == sequence.saved_steps()
 }
 
 // A sequence takes all of its settings from its selection, so one in the request would be lost.
