@@ -18,6 +18,7 @@ import ./database
 import ./fixtures
 import ./imports
 import ./planner
+import ./runs
 import ./seams
 import ./search
 import ./selections
@@ -27,7 +28,7 @@ import ./sequence_sheet
 // Whichever route saves a sequence, its steps are the planner's, for its selection's retract height
 // and the seams that the selection picked in that same transaction.
 claim before sequences.save(_, _, selection, steps) inside db.change {
-  any sequences.select_seams(_, _, filter, sort) returned selected {
+  any runs.select_seams(_, _, filter, sort) returned selected {
     filter == selection.filter
       and sort == selection.sort
       and any planner.plan(given, height) returned planned {
@@ -48,7 +49,7 @@ claim never uses tables.OfMember.writable except [
 claim never uses sequence_sheet.of except [sequences.download_sheet]
 
 // Only a sequence's filter, which was saved earlier, runs without the check of its wrists.
-claim never uses search.query except [search.query_checking_wrists, sequences.select_seams]
+claim never uses search.query except [search.query_checking_wrists, runs.select_seams]
 
 // Every route that reaches selections or sequences asks for the rows of its own caller.
 claim before tables.OfMember.writable(member, _) inside http.run_route {

@@ -2,7 +2,6 @@
 import error
 import json { Json }
 import server/db { Page, Tx }
-import server/db_query
 import server/http { Created }
 import server/owned
 import server/row
@@ -10,15 +9,12 @@ import server/sheets
 import server/verbs { Verbs }
 import ./access { Credential, Programmer }
 import ./changes { Changes }
-import ./order
-import ./planner { Selected, Step }
-import ./search
+import ./outdated
+import ./planner { Step }
+import ./runs { TooManySeams }
 import ./selections { Selection }
 import ./sequence { Sequence, Steps, Summary }
 import ./sequence_sheet
-
-// A sequence is held in memory whole, so it needs a limit. Real ones have far fewer seams.
-const max_seams = 10_000
 
 pub fn add_routes(edit router: http.Router<Credential>) {
   router.read("GET /sequences", list_sequences)
@@ -42,9 +38,7 @@ fn show_sequence(caller: Programmer, id: Int) -> Sequence {
 
 fn show_changes(caller: Programmer, edit tx: Tx, id: Int) -> Changes {
   sequence = error.found(tx.find<Sequence>(access.own_sequences(caller), id))
-  summary = sequence.summary.value
-  selected = select_seams(caller, edit tx, summary.filter, summary.sort)
-  changes.between(sequence.saved_steps(), planner.plan(selected, summary.retract_height_mm))
+  outdated.changes_to(caller, edit tx, sequence) catch TooManySeams(e) { fail e.refusal() }
 }
 
 data DownloadParameters is http.Query { as_made: Bool = false }
@@ -62,7 +56,7 @@ fn download_sheet(
     any Tx.find<Sequence>(_, _, _) returned found {
       found is some(saved)
         and steps == saved.steps.value.value
-        and (asked.as_made or any select_seams(_, _, filter, sort) returned selected {
+        and (asked.as_made or any runs.select_seams(_, _, filter, sort) returned selected {
           filter == saved.summary.value.filter
             and sort == saved.summary.value.sort
             and any planner.plan(given, height) returned planned {
@@ -75,7 +69,7 @@ fn download_sheet(
   }
 
   sequence = error.found(tx.find<Sequence>(access.own_sequences(caller), id))
-  if not asked.as_made and not is_current(caller, edit tx, sequence) {
+  if not asked.as_made and not outdated.is_current(caller, edit tx, sequence) {
     fail error.conflict(
       "the library has changed, so make a new sequence, or ask for this one with as_made=true",
       code: "out_of_date",
@@ -83,16 +77,6 @@ fn download_sheet(
   }
 
   sheets.download("sequence-{id}.csv", sequence_sheet.of(sequence.saved_steps()))
-}
-
-fn is_current(caller: Programmer, edit tx: Tx, sequence: Sequence) -> Bool {
-  summary = sequence.summary.value
-  selected = select_seams(caller, edit tx, summary.filter, summary.sort) catch e {
-    if e.client_code() == "too_many_seams" { return false }
-    fail e
-  }
-
-  planner.plan(selected, summary.retract_height_mm) == sequence.saved_steps()
 }
 
 // A sequence takes all of its settings from its selection, so one in the request would be lost.
@@ -104,18 +88,28 @@ fn add_sequence(
   edit tx: Tx,
   id: Int,
   body: http.Body,
-  settings: http.Later<NoSettings>,
+  body_as_json: http.Later<NoSettings>,
 ) -> Created<Sequence> {
   // The selection is used as it was saved.
   claim before save(_, _, selection, _) {
     any Tx.find<Selection>(_, _, _) returned found { found == selection }
   }
 
-  if not body.bytes.is_empty() { _ = settings.read() }
+  // Both of these are the request's body. Reading it as JSON would refuse an empty one, so its
+  // bytes are looked at first.
+  if not body.bytes.is_empty() { _ = body_as_json.read() }
 
   selection = error.found(tx.find<Selection>(access.own_selections(caller), id))
-  selected = select_seams(caller, edit tx, selection.filter, selection.sort)
-  steps = planner.plan(selected, selection.retract_height_mm)
+  steps = runs.steps_for(
+    caller,
+    edit tx,
+    selection.filter,
+    selection.sort,
+    selection.retract_height_mm,
+  ) catch TooManySeams(e) {
+    fail e.refusal()
+  }
+
   Created(save(caller, edit tx, selection, steps))
 }
 
@@ -128,43 +122,6 @@ fn save(caller: Programmer, edit tx: Tx, selection: Selection, take steps: List<
       {json.AsText(Steps(steps))})
     returning *
     """))
-}
-
-// Returns all of the filter's seams, in the sort's order. It fails rather than leave any out.
-fn select_seams(caller: Programmer, edit tx: Tx, filter: Str, sort: Str) -> List<Selected> {
-  // These are all of the rows that their own query returned, and no others.
-  claim if succeeds {
-    any search.query(_, given_filter, given_sort) returned query {
-      given_filter == filter
-        and given_sort == sort
-        and any db_query.Query.select<Selected>(asked) returned statement {
-          identical(asked, query)
-            and any Tx.all<Selected>(_, sent) returned rows {
-              identical(sent, statement) and rows == result
-            }
-        }
-    }
-  }
-
-  claim if succeeds {
-    order.has_each_once(result) and any order.keys_of(given_sort) returned keys {
-      given_sort == sort and order.is_in_order(keys, result)
-    }
-  }
-
-  query = search.query(caller, filter, sort)
-  count = row.required(tx.one<Int>(query.select_count()))
-  if count > max_seams {
-    fail error.new(
-      422,
-      "the selection has {count} seams, and a sequence can have at most {max_seams}",
-      code: "too_many_seams",
-    )
-  }
-
-  selected = tx.all<Selected>(query.select<Selected>())
-  order.verify(order.keys_of(sort), selected)
-  selected
 }
 
 fn delete_sequence(caller: Programmer, edit tx: Tx, id: Int) {
