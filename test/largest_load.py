@@ -2,11 +2,9 @@
 """Runs the largest and the most awkward CAD sheets through the built server."""
 import concurrent.futures
 import decimal
-import json
 import random
-import time
 
-from largest import MAX_SEAMS, TOKEN, call, connect, make_sequence, running_server
+from harness import MAX_SEAMS, Client, admin, running_server, welds
 
 MAX_BYTES = 4 << 20
 NUMBERS = [
@@ -18,15 +16,7 @@ ROW = "W1,mig,flip,1,2,3,4,5,6,7,8"
 
 
 def load(sheet, query="", status=200):
-    began, connection = time.monotonic(), connect()
-    headers = {"authorization": f"Bearer {TOKEN}", "content-type": "text/csv"}
-    path = f"/imports?fixture=F12&safe_height_mm=1000{query}"
-    connection.request("POST", path, sheet.encode(), headers)
-    reply = connection.getresponse()
-    text = reply.read().decode()
-    print(f"{len(sheet)} characters: {reply.status} in {time.monotonic() - began:.2f} s")
-    assert reply.status == status, (reply.status, text[:300])
-    return json.loads(text)
+    return Client().call("POST", f"/imports?fixture=F12&safe_height_mm=1000{query}", sheet, status)
 
 
 def any_number(rng):
@@ -54,15 +44,11 @@ def sheet_of(rows):
     return "\n".join([f"{HEADER}, Fixture , SAFE_HEIGHT_MM", *lines]).ljust(MAX_BYTES, "\n")
 
 
-def welds():
-    return [step for step in make_sequence("true")["steps"] if step["action"] == "weld"]
-
-
 def check_fixture_has(rows):
     def rounded(text):
         return float(decimal.Decimal(text).quantize(decimal.Decimal("0.001"), decimal.ROUND_HALF_UP))
 
-    stored = [[weld[name] for name in HEADER.split(",")] for weld in welds()]
+    stored = [[weld[name] for name in HEADER.split(",")] for weld in welds("true")]
     assert stored == [row[:3] + list(map(rounded, row[3:])) for row in rows]
 
 
@@ -118,7 +104,7 @@ def check_loads_at_once():
         is_last = False
         while not is_last:
             is_last = all(each.done() for each in loads)
-            seams = welds()
+            seams = welds("true")
             assert len(seams) == MAX_SEAMS and len({seam["process"] for seam in seams}) == 1
     assert all(each.result()["unchanged"] == 0 for each in loads)
 
@@ -127,4 +113,4 @@ with running_server():
     check_largest_loads()
     check_awkward_sheets()
     check_loads_at_once()
-    call("POST", "/seams", {"label": "x" * 65_536}, 413)
+    admin.text("POST", "/seams", {"label": "x" * 65_536}, 413)
