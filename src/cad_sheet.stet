@@ -55,7 +55,8 @@ type Column =
 // These are only compared with the load's own, so a sheet needn't have them.
 const optional_columns: List<Column> = [:fixture, :safe_height_mm]
 
-data Header { line: Int, width: Size, positions: Map<Column, Size> }
+// There's a position for each of Column.all, which is none if the sheet doesn't have that column.
+data Header { line: Int, width: Size, positions: List<Size?> }
 
 fn usual_name(written: Str) -> Text { unicode.trim(written).lower_ascii() }
 
@@ -80,7 +81,7 @@ fn read_header(line: Int, names: [Text]) -> Header {
   problems = repeated.map(column => problem(line, column.name, "is in the header more than once"))
     + missing.map(column => problem(line, column.name, "is missing from the header"))
   if not problems.is_empty() { fail BadSheet { problems } }
-  Header { line, width: names.size, positions }
+  Header { line, width: names.size, positions: Column.all.map(column => positions.get(column)) }
 }
 
 // ## Cells
@@ -141,7 +142,7 @@ type Cells { header: read Header, line: Int, texts: [Text], bad: List<(Size, Pro
 
 // Returns none if the cell is bad, or if the sheet doesn't have this column.
 fn Cells.read<T>(edit self, column: Column, value_in: fn(Str) -> T fails BadCell) -> T? {
-  at = try @header.positions.get(column)
+  at = try @header.positions[Int(column)]
   some(value_in(@texts[at])) catch e {
     @bad.push((at, problem(@line, column.name, e.why)))
     none
