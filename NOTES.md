@@ -14,7 +14,7 @@
    sheet is only sent if it's also what the sequence's own filter, sort and `retract_height_mm` give
    at that moment.
 6. No two seams of a fixture have the same label.
-7. A write happens whole or not at all. A dry run changes nothing, and nor does a request that's
+7. A load happens whole or not at all. A dry run changes nothing, and nor does a request that's
    refused for a parameter that its route doesn't take, or for its body, its CAD sheet or its
    filter. No sequence mixes two revisions of a fixture, even when programmers act at once.
 8. After a load, the fixture's seams are exactly the CAD sheet's rows, other fixtures are untouched,
